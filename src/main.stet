@@ -1,0 +1,44 @@
+// A log of absence-of-voltage readings, on Postgres. Any number of copies can share the database.
+// NOTES.md lists the rules that must always hold, and README.md says what checks each of them.
+
+import cores
+import settings
+import system
+import server/config
+import server/db { Db }
+import server/http
+import server/session
+import server/session_sql
+import ./access
+import ./accounts
+import ./database
+import ./sites
+
+fn add_routes(edit router: http.Router<Text>) {
+  accounts.add_routes(edit router)
+  sites.add_routes(edit router)
+  router.health("/healthz", () => true)
+}
+
+fn main() {
+  system.private_file_modes()  // so that this machine's other users can't read what it saves
+  session.bearer_only()
+  host = settings.host("HOST") else "127.0.0.1"
+  port = settings.port("PORT") else 8080
+  http_config = http.Config { max_body: 65_536, staff_role: accounts.admin_role }
+
+  // Check the settings first, since a migration can't be undone.
+  http_config.validate(host)
+
+  // Many meters append to the same tables at once, and at serializable they would keep undoing each
+  // other's work. So each write locks what it depends on, as its caller is admitted in access.stet.
+  var opened = db.open_from_settings(db.all_read_committed())
+  opened.migrate<database.Migrations>()
+  with Db = opened { accounts.add_first_admin() }
+
+  cores.each(config.core_count(port), _ => {
+    with Db = opened, session.Sessions = session_sql.in_db() {
+      http.serve(host, port, http_config, access.sign_in, http.json_errors, add_routes)
+    }
+  })
+}
