@@ -1,21 +1,76 @@
 // The accounts of safety managers. Meters don't have accounts, but keys.
-import server/http { Anyone, NoLimit, Request, Response }
+//
+// Nobody can sign up, since a site can have mail sent to any address. The admin invites each
+// manager, who then chooses a password with a code that's mailed to them.
+import json { Json }
+import smtp
+import server/account
+import server/db { Tx }
+import server/http { Anyone, Created, NoLimit, Request, Response, SignedIn, Staff }
 import server/members
+import server/password_reset
 import server/verbs { Verbs }
 import ./database { accounts }
 
 pub const admin_role = 1
 
 pub fn add_routes(edit router: http.Router<Text>) {
-  router.with(members.slow, group => group.write("POST /login", log_in))
+  router.change("POST /accounts", invite)
+  router.change("POST /accounts/:id/disable", disable)
+  router.change("POST /accounts/:id/enable", enable)
+  router.write("POST /forgot", request_code)
+  router.write("POST /logout", log_out)
+  router.with(members.slow, group => {
+    group.write("POST /login", log_in)
+    group.write("POST /password", set_password)
+  })
 }
 
 pub fn add_first_admin() {
   members.add_admin_from_env("ADMIN_EMAIL", "ADMIN_PASSWORD", accounts, admin_role)
 }
 
-// The library limits guesses at a password itself.
+pub fn mail_codes(sender: smtp.Address) {
+  password_reset.mail_codes(
+    sender.as_str(),
+    accounts,
+    code => "To choose your password, send it to POST /password with this code:\n\n{code}\n",
+    subject: "Your password for the Voltage Verification Log",
+  )
+}
+
+data Address is Json { email: Text }
+
+fn invite(admin: Staff<Text>, edit tx: Tx, new: Address) -> Response {
+  password_reset.invite(edit tx, new.email, members.as_staff(admin), accounts).to_response(201)
+}
+
+// For someone who has left. The meters that they added keep working.
+fn disable(admin: Staff<Text>, edit tx: Tx, id: Str) {
+  members.disable(edit tx, id, members.as_staff(admin), accounts)
+}
+
+fn enable(admin: Staff<Text>, edit tx: Tx, id: Str) {
+  members.enable(edit tx, id, members.as_staff(admin), accounts)
+}
+
+// The library limits each of these three public routes itself.
 fn log_in(_: Anyone<NoLimit>, request: Request) -> Response {
   login = members.login_in(request, "email")
   members.log_in(request, login, accounts, (_, member) => member.to_response())
+}
+
+fn request_code(_: Anyone<NoLimit>, request: Request, of: Address) -> Response {
+  password_reset.request_code(request, of.email, accounts)
+  http.empty(202)
+}
+
+data NewPassword is Json { code: Text, password: account.Password }
+
+fn set_password(_: Anyone<NoLimit>, request: Request, new: NewPassword) -> Response {
+  password_reset.finish(request, new.code, new.password, accounts, (_, _) => http.empty(204))
+}
+
+fn log_out(caller: SignedIn<Text>, request: Request) -> Response {
+  members.log_out(request, caller, accounts)
 }

@@ -1,6 +1,7 @@
 // The tables. Every statement in the program is checked against them.
 import server/db
 import server/idempotency_sql
+import server/jobs_sql
 import server/members
 import server/members_sql
 import server/owned
@@ -33,5 +34,7 @@ pub Migrations is db.Schema {
           max_dead_volts numeric(10, 3) not null check (max_dead_volts >= 0))
         """,
     ),
+    jobs_sql.create_calls_table,
+    members_sql.create_reset_table,
   ]
 }

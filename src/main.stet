@@ -3,20 +3,24 @@
 
 import cores
 import settings
+import smtp
 import system
 import server/config
 import server/db { Db }
 import server/http
+import server/mail
 import server/session
 import server/session_sql
 import ./access
 import ./accounts
 import ./database
+import ./mailer
 import ./sites
 
-fn add_routes(edit router: http.Router<Text>) {
+fn add_routes(edit router: http.Router<Text>, sender: smtp.Address) {
   accounts.add_routes(edit router)
   sites.add_routes(edit router)
+  router.background(() => accounts.mail_codes(sender))
   router.health("/healthz", () => true)
 }
 
@@ -29,6 +33,8 @@ fn main() {
 
   // Check the settings first, since a migration can't be undone.
   http_config.validate(host)
+  sender = mailer.sender()
+  _ = mailer.relay()
 
   // Many meters append to the same tables at once, and at serializable they would keep undoing each
   // other's work. So each write locks what it depends on, as its caller is admitted in access.stet.
@@ -37,8 +43,15 @@ fn main() {
   with Db = opened { accounts.add_first_admin() }
 
   cores.each(config.core_count(port), _ => {
-    with Db = opened, session.Sessions = session_sql.in_db() {
-      http.serve(host, port, http_config, access.sign_in, http.json_errors, add_routes)
+    with Db = opened, session.Sessions = session_sql.in_db(), mail.Transport = mailer.relay() {
+      http.serve(
+        host,
+        port,
+        http_config,
+        access.sign_in,
+        http.json_errors,
+        router => add_routes(edit router, sender),
+      )
     }
   })
 }

@@ -2,7 +2,10 @@
 // network and clock.
 import json
 import server/db { Schema }
-import server/scenarios { Reply, TestClient, anonymous, as_user }
+import server/scenarios {
+  Reply, TestClient, anonymous, as_user, becomes_true, checkpoint, last_as_reply,
+  mail_relay_address,
+}
 import server/test_db
 import ./database
 import ./main
@@ -10,7 +13,12 @@ import ./main
 pub const password: Str = "a long password for tests"
 
 pub fn with_server(scene: fn()) {
-  settings: List<Text> = ["ADMIN_EMAIL=admin@example.com", "ADMIN_PASSWORD={password}"]
+  settings: List<Text> = [
+    "ADMIN_EMAIL=admin@example.com",
+    "ADMIN_PASSWORD={password}",
+    "SMTP={mail_relay_address("smtp")}",
+    "MAIL_FROM=log@example.com",
+  ]
   test_db.run(main.main, database.Migrations.steps, settings: settings, scene)
 }
 
@@ -19,4 +27,28 @@ pub fn try_log_in(name: Str, given: Str) -> Reply {
   anonymous().post("/login", body)
 }
 
-pub fn log_in(name: Str) -> TestClient { as_user(name).with_login(try_log_in(name, password)) }
+pub fn signed_in(name: Str) -> TestClient { as_user(name).with_login(try_log_in(name, password)) }
+
+pub fn email_of(name: Str) -> Text { json.object().put("email", "{name}@example.com").finish() }
+
+// Returns the code in the mail that `ask` leads to.
+pub fn mailed_code(name: Str, ask: fn()) -> Text {
+  since = checkpoint()
+  ask()
+  expect becomes_true(20s, () => not since.outgoing_calls("MAIL {name}@example.com").is_empty())
+  mail = last_as_reply(since.outgoing_calls("MAIL {name}@example.com"))
+  mail.body.words().last() else panic("the mail is empty")
+}
+
+pub fn use_code(code: Str, chosen: Str) -> Reply {
+  anonymous().post("/password", json.object().put("code", code).put("password", chosen).finish())
+}
+
+pub fn add_manager(name: Str) -> TestClient {
+  code = mailed_code(name, () => {
+    expect signed_in("admin").post("/accounts", email_of(name)).status() == 201
+  })
+
+  expect use_code(code, password).status() == 204
+  signed_in(name)
+}

@@ -1,5 +1,5 @@
 import server/scenarios { anonymous }
-import ./scenes { log_in, with_server }
+import ./scenes { signed_in, with_server }
 
 with scenarios
 
@@ -9,7 +9,7 @@ test "someone who has signed in can add a site" {
   with_server(() => {
     expect anonymous().post("/sites", depot).status() == 401
     expect scenes.try_log_in("admin", "a wrong password").status() == 401
-    added = log_in("admin").post("/sites", depot)
+    added = signed_in("admin").post("/sites", depot)
     expect added.status() == 201
     expect added.int_at("window_minutes") == 5 and added.json_at("max_dead_volts") == "3.000"
   })
@@ -17,7 +17,7 @@ test "someone who has signed in can add a site" {
 
 test "a site's settings have to make sense" {
   with_server(() => {
-    admin = log_in("admin")
+    admin = signed_in("admin")
     for (good, bad) in [
       (":5", ":0"),
       (":5", ":1441"),
