@@ -2,14 +2,15 @@
 // table from one of these functions, and the library adds the site's condition, so a handler can't
 // forget it.
 
-import sql
+import sql { Row }
 import server/auth
 import server/db { Tx }
 import server/http { SignedIn }
 import server/members_sql
 import server/owned { Tenant }
 import server/row_ids
-import server/tables
+import server/tables { Admits }
+import server/verbs
 import ./database
 
 // ## Callers
@@ -18,14 +19,34 @@ pub fn sign_in(request: http.SignInRequest) -> auth.SignIn<Text> {
   members_sql.identify_caller(request, database.accounts)
 }
 
-const manager_role: Str = "manager"
+// A site's members all have this role.
+pub const manager_role: Str = "manager"
 
-// Returns a site that has no row yet, and whose only manager is the caller.
-pub fn new_site(edit tx: Tx, caller: SignedIn<Text>) -> Tenant {
-  owned.create_tenant(edit tx, caller.owner(), manager_role)
+// Makes the caller the only manager of a new site, which has no row yet.
+pub fn new_site(edit tx: Tx, caller: SignedIn<Text>) -> Manager {
+  Manager { site: owned.create_tenant(edit tx, caller.owner(), manager_role) }
+}
+
+data InSite { site: Text }
+
+// Someone who manages the site in the path. Anyone else gets 404. A change locks the site, so the
+// changes that its managers make take turns.
+pub check Manager { site: Tenant }
+
+pub Manager is verbs.Caller<Text> {
+  checks = ["manager"]
+  fn admit(take by: SignedIn<Text>, given: InSite, edit tx: Tx) -> Manager {
+    (site, _) = Managers.admit_in(edit tx, by.owner(), given.site)
+    Manager { site }
+  }
 }
 
 // ## Tables
+
+data Membership is Row { role: Text }
+pub type Managers = tables.Seats<Membership>
+
+pub fn managers(manager: Manager) -> sql.Writable<Managers> { Managers.writable(manager.site) }
 
 pub type Sites {}
 
@@ -38,4 +59,8 @@ pub Sites is row_ids.Table {
   fn column() -> row_ids.Column { Sites.whole().ids_in("id") }
 }
 
-pub fn site_row(site: Tenant) -> sql.Writable<Sites> { Sites.writable(site) }
+pub fn site_row(manager: Manager) -> sql.Writable<Sites> { Sites.writable(manager.site) }
+
+pub fn sites_of(caller: SignedIn<Text>) -> sql.Rows<Sites> {
+  Sites.readable_in(Managers.tenants_of(caller.owner()))
+}

@@ -1,11 +1,11 @@
 import server/scenarios { anonymous }
-import ./scenes { add_manager, email_of, signed_in, mailed_code, use_code, try_log_in, with_server }
+import ./scenes { new_manager, email_of, signed_in, mailed_code, use_code, try_log_in, with_server }
 
 with scenarios
 
 test "only the admin invites a manager" {
   with_server(() => {
-    ann = add_manager("ann")
+    ann = new_manager("ann")
     expect ann.post("/accounts", email_of("bo")).status() == 403
     expect anonymous().post("/accounts", email_of("bo")).status() == 401
     expect signed_in("admin").post("/accounts", email_of("ann")).status() == 409
@@ -16,7 +16,7 @@ test "only the admin invites a manager" {
 
 test "a mailed code replaces a forgotten password once, and ends the old sessions" {
   with_server(() => {
-    ann = add_manager("ann")
+    ann = new_manager("ann")
     code = mailed_code("ann", () => {
       expect anonymous().post("/forgot", email_of("ann")).status() == 202
     })
@@ -30,7 +30,7 @@ test "a mailed code replaces a forgotten password once, and ends the old session
 
 test "a disabled manager is shut out until they're enabled" {
   with_server(() => {
-    (ann, admin) = (add_manager("ann"), signed_in("admin"))
+    (ann, admin) = (new_manager("ann"), signed_in("admin"))
     id = try_log_in("ann", scenes.password).text_at("id")
     expect ann.post("/accounts/{id}/disable", "").status() == 403
     expect admin.post("/accounts/{id}/disable", "").status() == 204

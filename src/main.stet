@@ -15,11 +15,13 @@ import ./access
 import ./accounts
 import ./database
 import ./mailer
+import ./managers
 import ./sites
 
 fn add_routes(edit router: http.Router<Text>, sender: smtp.Address) {
   accounts.add_routes(edit router)
   sites.add_routes(edit router)
+  managers.add_routes(edit router)
   router.background(() => accounts.mail_codes(sender))
   router.health("/healthz", () => true)
 }

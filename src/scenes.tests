@@ -44,11 +44,21 @@ pub fn use_code(code: Str, chosen: Str) -> Reply {
   anonymous().post("/password", json.object().put("code", code).put("password", chosen).finish())
 }
 
-pub fn add_manager(name: Str) -> TestClient {
+pub fn new_manager(name: Str) -> TestClient {
   code = mailed_code(name, () => {
     expect signed_in("admin").post("/accounts", email_of(name)).status() == 201
   })
 
   expect use_code(code, password).status() == 204
   signed_in(name)
+}
+
+// Returns the path of a new site, whose window is five minutes.
+pub fn new_site(manager: TestClient, name: Str) -> Text {
+  body = json.object()
+    .put("name", name)
+    .put("supervisor_email", "{name}.supervisor@example.com")
+    .put("window_minutes", 5)
+    .finish()
+  "/sites/{manager.post("/sites", body).text_at("id")}"
 }

@@ -2,15 +2,20 @@
 import json { Json }
 import smtp
 import sql { Row }
-import server/db { Tx }
+import server/db { Page, Tx }
 import server/http { Created, SignedIn }
 import server/row
 import server/row_ids { Id }
 import server/verbs { Verbs }
-import ./access { Sites }
-import ./values { Name, Volts, WindowMinutes }
+import ./access { Manager, Sites }
+import ./values { Name, Paging, Volts, WindowMinutes }
 
-pub fn add_routes(edit router: http.Router<Text>) { router.change("POST /sites", add_site) }
+pub fn add_routes(edit router: http.Router<Text>) {
+  router.change("POST /sites", add_site)
+  router.read("GET /sites", list_sites)
+  router.query("GET /sites/:site", show_site)
+  router.change("PATCH /sites/:site", change_site)
+}
 
 type Email = Text where smtp.Address.parse(it) is not none, "must be an email address"
 
@@ -33,10 +38,32 @@ data NewSite is Json {
 }
 
 fn add_site(caller: SignedIn<Text>, edit tx: Tx, new: NewSite) -> Created<Site> {
-  site = access.new_site(edit tx, caller)
+  manager = access.new_site(edit tx, caller)
   Created(row.required(tx.execute_one<Site>("""
-    insert into {access.site_row(site)} (name, supervisor_email, window_minutes, max_dead_volts)
+    insert into {access.site_row(manager)} (name, supervisor_email, window_minutes, max_dead_volts)
     values ({new.name}, {new.supervisor_email}, {new.window_minutes}, {new.max_dead_volts})
     returning *
     """)))
+}
+
+fn list_sites(caller: SignedIn<Text>, paging: Paging) -> Page<Site> {
+  db.page<Site>(access.sites_of(caller), "name, id", paging.page())
+}
+
+pub fn show_site(manager: Manager, edit tx: Tx) -> Site {
+  row.required(tx.one<Site>("select * from {access.site_row(manager)}"))
+}
+
+// `max_dead_volts` isn't here, since each of the site's sources was checked against it.
+data Settings is Json, Row { name: Name, supervisor_email: Email, window_minutes: WindowMinutes }
+
+fn change_site(manager: Manager, edit tx: Tx, patch: http.Patch<Settings>) -> Site {
+  site = access.site_row(manager)
+  new = patch.applied_to(row.required(tx.one<Settings>("select * from {site}")))
+  row.required(tx.execute_one<Site>("""
+    update {site}
+    set name = {new.name}, supervisor_email = {new.supervisor_email},
+      window_minutes = {new.window_minutes}
+    where true returning *
+    """))
 }

@@ -31,3 +31,19 @@ test "a site's settings have to make sense" {
     }
   })
 }
+
+test "a site is seen and changed only by its managers" {
+  with_server(() => {
+    (ann, admin) = (scenes.new_manager("ann"), signed_in("admin"))
+    site = scenes.new_site(ann, "depot")
+    expect ann.get("/sites").text_at("items.0.name") == "depot"
+    expect admin.get("/sites").int_at("items.size") == 0
+    expect admin.get(site).status() == 404
+    expect admin.patch(site, `{"window_minutes":60}`).status() == 404
+
+    expect ann.patch(site, `{"window_minutes":10}`).status() == 200
+    expect ann.patch(site, `{"window_minutes":0}`).status() == 400
+    expect ann.patch(site, `{"max_dead_volts":50}`).status() == 400
+    expect ann.get(site).int_at("window_minutes") == 10 and ann.get(site).text_at("name") == "depot"
+  })
+}

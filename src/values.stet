@@ -1,4 +1,8 @@
 // The ranges of values that several routes take. Each is checked as a request is read.
+import server/owned
+
+// Reads a list's `after` and `limit` from the query string.
+pub type Paging = owned.Wanted<100>
 
 pub type Name = Text where is_name(it), "must be one line of 1 to 200 characters"
 
