@@ -53,6 +53,7 @@ pub type Sites {}
 Sites is tables.OfTenant {
   name = "site"
   tenant_column = "id"
+  fixed = ["max_dead_volts"]
 }
 
 pub Sites is row_ids.Table {
@@ -64,3 +65,18 @@ pub fn site_row(manager: Manager) -> sql.Writable<Sites> { Sites.writable(manage
 pub fn sites_of(caller: SignedIn<Text>) -> sql.Rows<Sites> {
   Sites.readable_in(Managers.tenants_of(caller.owner()))
 }
+
+pub type Sources {}
+
+Sources is tables.OfTenant {
+  name = "source"
+  tenant_column = "site_id"
+  fixed = ["name", "nominal_volts", "tolerance_volts"]
+}
+
+pub Sources is row_ids.Table {
+  Key = Int
+  fn column() -> row_ids.Column { Sources.whole().ids_in("id") }
+}
+
+pub fn managed_sources(manager: Manager) -> sql.Writable<Sources> { Sources.writable(manager.site) }

@@ -36,5 +36,18 @@ pub Migrations is db.Schema {
     ),
     jobs_sql.create_calls_table,
     members_sql.create_reset_table,
+    db.step(
+      "create_source",
+      """
+        create table source (
+          id bigserial primary key,
+          site_id text not null references site,
+          name text not null,
+          nominal_volts numeric(10, 3) not null,
+          tolerance_volts numeric(10, 3) not null check (tolerance_volts >= 0),
+          retired_at timestamptz,
+          unique (site_id, id))
+        """,
+    ),
   ]
 }

@@ -17,11 +17,13 @@ import ./database
 import ./mailer
 import ./managers
 import ./sites
+import ./sources
 
 fn add_routes(edit router: http.Router<Text>, sender: smtp.Address) {
   accounts.add_routes(edit router)
   sites.add_routes(edit router)
   managers.add_routes(edit router)
+  sources.add_routes(edit router)
   router.background(() => accounts.mail_codes(sender))
   router.health("/healthz", () => true)
 }

@@ -62,3 +62,9 @@ pub fn new_site(manager: TestClient, name: Str) -> Text {
     .finish()
   "/sites/{manager.post("/sites", body).text_at("id")}"
 }
+
+// Returns the id of a new source, on which 207 to 253 V passes.
+pub fn new_source(manager: TestClient, site: Str) -> Int {
+  body = `{"name":"Proving unit","nominal_volts":230,"tolerance_volts":23}`
+  manager.post("{site}/sources", body).int_at("id")
+}
