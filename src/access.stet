@@ -2,7 +2,9 @@
 // table from one of these functions, and the library adds the site's condition, so a handler can't
 // forget it.
 
+import error
 import sql { Row }
+import server/api_keys_sql
 import server/auth
 import server/db { Tx }
 import server/http { SignedIn }
@@ -16,30 +18,60 @@ import ./database
 // ## Callers
 
 pub fn sign_in(request: http.SignInRequest) -> auth.SignIn<Text> {
-  members_sql.identify_caller(request, database.accounts)
+  as_person = members_sql.identify_caller(request, database.accounts)
+  if as_person is not :unknown { return as_person }
+  api_keys_sql.by_api_key(request.bearer(), members_sql.account_of)
 }
 
 // A site's members all have this role.
 pub const manager_role: Str = "manager"
 
 // Makes the caller the only manager of a new site, which has no row yet.
-pub fn new_site(edit tx: Tx, caller: SignedIn<Text>) -> Manager {
-  Manager { site: owned.create_tenant(edit tx, caller.owner(), manager_role) }
+pub fn new_site(edit tx: Tx, take caller: SignedIn<Text>) -> Manager {
+  Manager { site: owned.create_tenant(edit tx, caller.owner(), manager_role), caller }
 }
 
 data InSite { site: Text }
 
 // Someone who manages the site in the path. Anyone else gets 404. A change locks the site, so the
 // changes that its managers make take turns.
-pub check Manager { site: Tenant }
+pub check Manager { site: Tenant, pub readonly caller: SignedIn<Text> }
 
 pub Manager is verbs.Caller<Text> {
   checks = ["manager"]
   fn admit(take by: SignedIn<Text>, given: InSite, edit tx: Tx) -> Manager {
     (site, _) = Managers.admit_in(edit tx, by.owner(), given.site)
-    Manager { site }
+    Manager { site, caller: by }
   }
 }
+
+// A route refuses a meter's key unless it's added under options that have its kind.
+pub const for_viewers: http.Options = http.Options { caller_kinds: ["_", "device"] }
+
+// One of the managers or the meters of the site in the path.
+pub check Viewer { site: Tenant }
+
+pub Viewer is verbs.Caller<Text> {
+  checks = ["manager or meter"]
+  may_write = false
+  fn admit(take by: SignedIn<Text>, given: InSite, edit tx: Tx) -> Viewer {
+    Viewer {
+      site: match api_keys_sql.caller_key_id(by) {
+        some(key_id) => site_of_key(edit tx, key_id, given)
+        none => Managers.admit_in(edit tx, by.owner(), given.site).0
+      },
+    }
+  }
+}
+
+// A key's site comes from its meter's row, and never from the path, which only has to agree.
+fn site_of_key(edit tx: Tx, key_id: Str, given: InSite) -> Tenant {
+  site = owned.owner_by_row_in(edit tx, Meters.whole(), "key_id", key_id) else fail key_revoked()
+  if site.id != given.site { fail error.not_found() }
+  site
+}
+
+fn key_revoked() -> error.Error { error.new(401, code: "key_revoked") }
 
 // ## Tables
 
@@ -80,3 +112,20 @@ pub Sources is row_ids.Table {
 }
 
 pub fn managed_sources(manager: Manager) -> sql.Writable<Sources> { Sources.writable(manager.site) }
+
+pub fn sources(viewer: Viewer) -> sql.Rows<Sources> { Sources.readable(viewer.site) }
+
+pub type Meters {}
+
+Meters is tables.OfTenant {
+  name = "meter"
+  tenant_column = "site_id"
+  fixed = ["name"]
+}
+
+pub Meters is row_ids.Table {
+  Key = Int
+  fn column() -> row_ids.Column { Meters.whole().ids_in("id") }
+}
+
+pub fn managed_meters(manager: Manager) -> sql.Writable<Meters> { Meters.writable(manager.site) }

@@ -1,4 +1,5 @@
 // The tables. Every statement in the program is checked against them.
+import server/api_keys_sql
 import server/db
 import server/idempotency_sql
 import server/jobs_sql
@@ -47,6 +48,19 @@ pub Migrations is db.Schema {
           tolerance_volts numeric(10, 3) not null check (tolerance_volts >= 0),
           retired_at timestamptz,
           unique (site_id, id))
+        """,
+    ),
+    api_keys_sql.create_table,
+    db.step(
+      "create_meter",
+      """
+        create table meter (
+          id bigserial primary key,
+          site_id text not null references site,
+          name text not null,
+          key_id text unique,
+          unique (site_id, id),
+          unique (site_id, name))
         """,
     ),
   ]

@@ -16,6 +16,7 @@ import ./accounts
 import ./database
 import ./mailer
 import ./managers
+import ./meters
 import ./sites
 import ./sources
 
@@ -24,6 +25,7 @@ fn add_routes(edit router: http.Router<Text>, sender: smtp.Address) {
   sites.add_routes(edit router)
   managers.add_routes(edit router)
   sources.add_routes(edit router)
+  meters.add_routes(edit router)
   router.background(() => accounts.mail_codes(sender))
   router.health("/healthz", () => true)
 }

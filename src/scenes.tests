@@ -68,3 +68,16 @@ pub fn new_source(manager: TestClient, site: Str) -> Int {
   body = `{"name":"Proving unit","nominal_volts":230,"tolerance_volts":23}`
   manager.post("{site}/sources", body).int_at("id")
 }
+
+// Returns the path of a new meter.
+pub fn new_meter(manager: TestClient, site: Str, name: Str) -> Text {
+  id = manager.post("{site}/meters", json.object().put("name", name).finish()).int_at("id")
+  "{site}/meters/{id}"
+}
+
+pub fn confirmation() -> Text { json.object().put("password", password).finish() }
+
+pub fn new_key(manager: TestClient, meter_path: Str) -> TestClient {
+  key = manager.post("{meter_path}/key", confirmation()).text_at("key")
+  as_user("meter").with_header("authorization", "Bearer {key}")
+}

@@ -8,14 +8,14 @@ import server/http { Created }
 import server/row
 import server/row_ids { Id }
 import server/verbs { Verbs }
-import ./access { Manager, Sources }
+import ./access { Manager, Sources, Viewer }
 import ./sites
 import ./values { Name, Paging, Volts }
 import ./voltage
 
 pub fn add_routes(edit router: http.Router<Text>) {
   router.change("POST /sites/:site/sources", add_source)
-  router.query("GET /sites/:site/sources", list_sources)
+  router.with(access.for_viewers, group => group.query("GET /sites/:site/sources", list_sources))
   router.change("DELETE /sites/:site/sources/:id", retire_source)
 }
 
@@ -44,8 +44,8 @@ fn add_source(manager: Manager, edit tx: Tx, new: NewSource) -> Created<Source> 
     """)))
 }
 
-fn list_sources(manager: Manager, edit tx: Tx, paging: Paging) -> Page<Source> {
-  tx.page<Source>(access.managed_sources(manager), "id", paging.page())
+fn list_sources(viewer: Viewer, edit tx: Tx, paging: Paging) -> Page<Source> {
+  tx.page<Source>(access.sources(viewer), "id", paging.page())
 }
 
 fn retire_source(manager: Manager, edit tx: Tx, id: Int) {
