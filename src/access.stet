@@ -46,7 +46,26 @@ pub Manager is verbs.Caller<Text> {
 }
 
 // A route refuses a meter's key unless it's added under options that have its kind.
+pub const for_meters: http.Options = http.Options { caller_kinds: ["device"] }
 pub const for_viewers: http.Options = http.Options { caller_kinds: ["_", "device"] }
+
+// A meter of the site in the path. Its row is locked, so its posts take turns, and each sees all of
+// the earlier ones.
+pub check Meter { site: Tenant, pub readonly id: Int }
+
+pub Meter is verbs.Caller<Text> {
+  checks = ["meter"]
+  fn admit(take by: SignedIn<Text>, given: InSite, edit tx: Tx) -> Meter {
+    key_id = api_keys_sql.caller_key_id(by) else fail error.forbidden()
+    site = site_of_key(edit tx, key_id, given)
+    id = tx.one<Int>(
+      "select id from {Meters.writable(site)} where key_id = {key_id} for no key update"
+    ) else fail key_revoked()
+    Meter { site, id }
+  }
+}
+
+pub fn Meter.as_viewer(self) -> Viewer { Viewer { site: @site } }
 
 // One of the managers or the meters of the site in the path.
 pub check Viewer { site: Tenant }
@@ -129,3 +148,14 @@ pub Meters is row_ids.Table {
 }
 
 pub fn managed_meters(manager: Manager) -> sql.Writable<Meters> { Meters.writable(manager.site) }
+
+pub type Tests {}
+
+Tests is tables.OfTenant {
+  name = "proving_test"
+  tenant_column = "site_id"
+}
+
+pub fn tests_of(meter: Meter) -> sql.Writable<Tests> {
+  Tests.writable(meter.site).restrict_to("meter_id = {meter.id}")
+}

@@ -1,6 +1,7 @@
 // The tables. Every statement in the program is checked against them.
 import server/api_keys_sql
 import server/db
+import server/db_rules
 import server/idempotency_sql
 import server/jobs_sql
 import server/members
@@ -63,5 +64,33 @@ pub Migrations is db.Schema {
           unique (site_id, name))
         """,
     ),
+    db.step(
+      "create_proving_test",
+      """
+        create sequence entry_id;
+        create table proving_test (
+          id bigint primary key,
+          site_id text not null references site,
+          meter_id bigint not null,
+          taken_at timestamptz not null,
+          source_id bigint not null,
+          measured_volts numeric(10, 3) not null,
+          passed boolean not null,
+          unique (site_id, id),
+          foreign key (site_id, meter_id) references meter (site_id, id),
+          foreign key (site_id, source_id) references source (site_id, id))
+        """,
+    ),
+    db_rules.on_insert(
+      "test_passes_within_tolerance",
+      "proving_test",
+      """
+        new.passed = (
+          select abs(new.measured_volts - nominal_volts) <= tolerance_volts
+          from source where id = new.source_id)
+        """,
+    ),
+    db_rules.on_update("test_is_never_changed", "proving_test", "false"),
+    db_rules.on_delete("test_is_never_deleted", "proving_test", "false"),
   ]
 }

@@ -17,6 +17,7 @@ import ./database
 import ./mailer
 import ./managers
 import ./meters
+import ./proving_tests
 import ./sites
 import ./sources
 
@@ -26,6 +27,7 @@ fn add_routes(edit router: http.Router<Text>, sender: smtp.Address) {
   managers.add_routes(edit router)
   sources.add_routes(edit router)
   meters.add_routes(edit router)
+  proving_tests.add_routes(edit router)
   router.background(() => accounts.mail_codes(sender))
   router.health("/healthz", () => true)
 }

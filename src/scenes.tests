@@ -1,6 +1,8 @@
 // What the other tests share. A scene runs the real server beside an empty database, on a simulated
 // network and clock.
+import codec
 import json
+import sql
 import server/db { Schema }
 import server/scenarios {
   Reply, TestClient, anonymous, as_user, becomes_true, checkpoint, last_as_reply,
@@ -80,4 +82,35 @@ pub fn confirmation() -> Text { json.object().put("password", password).finish()
 pub fn new_key(manager: TestClient, meter_path: Str) -> TestClient {
   key = manager.post("{meter_path}/key", confirmation()).text_at("key")
   as_user("meter").with_header("authorization", "Bearer {key}")
+}
+
+// A meter, and the site and the source that it's used at.
+pub data Rig { site: Text, source_id: Int, meter: TestClient }
+
+pub fn new_rig(manager: TestClient, name: Str) -> Rig {
+  site = new_site(manager, name)
+  meter = new_key(manager, new_meter(manager, site, "{name} meter"))
+  Rig { source_id: new_source(manager, site), site, meter }
+}
+
+pub fn Rig.post(self, route: Str, body: Str, key: Str? = none) -> Reply {
+  sent_key: Text = key else codec.hex(Random.bytes(16))
+  @meter.with_header("idempotency-key", sent_key).post("{@site}/{route}", body)
+}
+
+pub fn Rig.test_at(self, volts: Str, key: Str? = none) -> Reply {
+  @post("proving-tests", "\{\"source_id\":{@source_id},\"measured_volts\":{volts}}", key)
+}
+
+// Sends a statement straight to the database, as a faulty route or another program could, and
+// returns whether this rule refused it.
+pub fn breaks(rule: Str, statement: sql.Statement) -> Bool {
+  with db.Pool = db.new_pool(), db.Db = test_db.of_scene() {
+    _ = db.must_change(statement) catch e {
+      expect e.operator_message().contains(rule)
+      return true
+    }
+  }
+
+  false
 }

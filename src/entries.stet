@@ -1,0 +1,15 @@
+// A place in the log, for a proving test or a reading.
+import sql { Row }
+import server/db { Tx }
+import server/row
+
+pub data Entry is Row { id: Int, taken_at: Moment }
+
+// Call this once the meter is locked, so that its entries are committed in the order of their ids.
+// The time is the database's, which all copies of the server share. It isn't `now()`, which would
+// be from before the wait for the lock.
+pub fn next(edit tx: Tx) -> Entry {
+  row.required(
+    tx.execute_one<Entry>("select nextval('entry_id') as id, clock_timestamp() as taken_at")
+  )
+}
