@@ -51,7 +51,7 @@ pub const for_viewers: http.Options = http.Options { caller_kinds: ["_", "device
 
 // A meter of the site in the path. Its row is locked, so its posts take turns, and each sees all of
 // the earlier ones.
-pub check Meter { site: Tenant, pub readonly id: Int }
+pub check Meter { pub readonly site: Tenant, pub readonly id: Int }
 
 pub Meter is verbs.Caller<Text> {
   checks = ["meter"]
@@ -113,6 +113,8 @@ pub Sites is row_ids.Table {
 
 pub fn site_row(manager: Manager) -> sql.Writable<Sites> { Sites.writable(manager.site) }
 
+pub fn site_of(site: Tenant) -> sql.Rows<Sites> { Sites.readable(site) }
+
 pub fn sites_of(caller: SignedIn<Text>) -> sql.Rows<Sites> {
   Sites.readable_in(Managers.tenants_of(caller.owner()))
 }
@@ -159,3 +161,26 @@ Tests is tables.OfTenant {
 pub fn tests_of(meter: Meter) -> sql.Writable<Tests> {
   Tests.writable(meter.site).restrict_to("meter_id = {meter.id}")
 }
+
+pub fn tests_at(site: Tenant) -> sql.Rows<Tests> { Tests.readable(site) }
+
+pub type Readings {}
+
+Readings is tables.OfTenant {
+  name = "reading"
+  tenant_column = "site_id"
+  mentions = ["test_before_id", "test_after_id"]
+}
+
+pub Readings is row_ids.Table {
+  Key = Int
+  fn column() -> row_ids.Column { Readings.whole().ids_in("id") }
+}
+
+pub fn readings(viewer: Viewer) -> sql.Rows<Readings> { Readings.readable(viewer.site) }
+
+pub fn readings_of(meter: Meter) -> sql.Writable<Readings> {
+  Readings.writable(meter.site).restrict_to("meter_id = {meter.id}")
+}
+
+pub fn readings_at(site: Tenant) -> sql.Writable<Readings> { Readings.writable(site) }

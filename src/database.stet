@@ -92,5 +92,71 @@ pub Migrations is db.Schema {
     ),
     db_rules.on_update("test_is_never_changed", "proving_test", "false"),
     db_rules.on_delete("test_is_never_deleted", "proving_test", "false"),
+    db.step(
+      "create_reading",
+      """
+        create index passed_test_by_meter on proving_test (site_id, meter_id, taken_at, id) where passed;
+        create table reading (
+          id bigint primary key,
+          site_id text not null references site,
+          meter_id bigint not null,
+          taken_at timestamptz not null,
+          conductor text not null,
+          measured_volts numeric(10, 3) not null,
+          max_dead_volts numeric(10, 3) not null,
+          window_minutes integer not null,
+          closes_at timestamptz not null,
+          test_before_id bigint,
+          status text not null default 'provisional'
+            check (status in ('provisional', 'accepted', 'failed')),
+          test_after_id bigint check ((test_after_id is not null) = (status = 'accepted')),
+          reason text check ((reason is not null) = (status = 'failed')),
+          decided_at timestamptz check ((decided_at is null) = (status = 'provisional')),
+          unique (site_id, id),
+          foreign key (site_id, meter_id) references meter (site_id, id),
+          foreign key (site_id, test_before_id) references proving_test (site_id, id),
+          foreign key (site_id, test_after_id) references proving_test (site_id, id));
+        create index reading_by_status on reading (site_id, status, id);
+        create index provisional_by_meter on reading (site_id, meter_id, id) where status = 'provisional'
+        """,
+    ),
+    db_rules.on_insert("reading_begins_provisional", "reading", "new.status = 'provisional'"),
+    db_rules.on_update(
+      "accepted_is_bracketed",
+      "reading",
+      """
+        new.status <> 'accepted' or (
+          abs(new.measured_volts) <= new.max_dead_volts
+          and exists (
+            select 1 from proving_test
+            where id = new.test_before_id and id < new.id and meter_id = new.meter_id and passed
+              and new.taken_at - taken_at between interval '0' and make_interval(mins => new.window_minutes))
+          and exists (
+            select 1 from proving_test
+            where id = new.test_after_id and id > new.id and meter_id = new.meter_id and passed
+              and taken_at - new.taken_at between interval '0' and make_interval(mins => new.window_minutes)))
+        """,
+    ),
+    db_rules.on_update(
+      "verdict_is_final",
+      "reading",
+      """
+        old.status = 'provisional'
+          or (new.status, new.reason, new.test_after_id, new.decided_at)
+            is not distinct from (old.status, old.reason, old.test_after_id, old.decided_at)
+        """,
+    ),
+    db_rules.on_update(
+      "reading_is_never_rewritten",
+      "reading",
+      """
+        (new.id, new.site_id, new.meter_id, new.taken_at, new.conductor, new.measured_volts,
+          new.max_dead_volts, new.window_minutes, new.closes_at, new.test_before_id)
+        is not distinct from
+        (old.id, old.site_id, old.meter_id, old.taken_at, old.conductor, old.measured_volts,
+          old.max_dead_volts, old.window_minutes, old.closes_at, old.test_before_id)
+        """,
+    ),
+    db_rules.on_delete("reading_is_never_deleted", "reading", "false"),
   ]
 }

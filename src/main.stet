@@ -18,6 +18,7 @@ import ./mailer
 import ./managers
 import ./meters
 import ./proving_tests
+import ./readings
 import ./sites
 import ./sources
 
@@ -28,6 +29,7 @@ fn add_routes(edit router: http.Router<Text>, sender: smtp.Address) {
   sources.add_routes(edit router)
   meters.add_routes(edit router)
   proving_tests.add_routes(edit router)
+  readings.add_routes(edit router)
   router.background(() => accounts.mail_codes(sender))
   router.health("/healthz", () => true)
 }

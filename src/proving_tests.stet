@@ -8,8 +8,10 @@ import server/row
 import server/verbs { Verbs }
 import ./access { Meter }
 import ./entries
+import ./settling
 import ./sources { Source }
 import ./values { Volts }
+import ./verdict
 import ./voltage
 
 pub fn add_routes(edit router: http.Router<Text>) {
@@ -37,10 +39,21 @@ fn add_test(meter: Meter, edit tx: Tx, new: NewTest) -> Created<ProvingTest> {
   }
 
   passed = voltage.passes(new.measured_volts, source.nominal_volts, source.tolerance_volts)
+
+  // These are locked before the test is timed. Otherwise one could be failed for want of a test
+  // that the log then shows inside its window.
+  waiting = settling.lock_awaiting_test(edit tx, meter)
   entry = entries.next(edit tx)
-  Created(row.required(tx.execute_one<ProvingTest>("""
+  added = row.required(tx.execute_one<ProvingTest>("""
     insert into {access.tests_of(meter)} (id, meter_id, taken_at, source_id, measured_volts, passed)
     values ({entry.id}, {meter.id}, {entry.taken_at}, {source.id}, {new.measured_volts}, {passed})
     returning *
-    """)))
+    """))
+
+  after = verdict.Test { id: entry.id, meter_id: meter.id, taken_at: entry.taken_at, passed }
+  for pending in waiting {
+    settling.settle(edit tx, meter.site, pending, after, entry.taken_at)
+  }
+
+  Created(added)
 }

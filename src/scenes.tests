@@ -102,6 +102,20 @@ pub fn Rig.test_at(self, volts: Str, key: Str? = none) -> Reply {
   @post("proving-tests", "\{\"source_id\":{@source_id},\"measured_volts\":{volts}}", key)
 }
 
+pub fn Rig.read(self, volts: Str, key: Str? = none) -> Reply {
+  @post("readings", "\{\"conductor\":\"Feeder 4, L1\",\"measured_volts\":{volts}}", key)
+}
+
+// Each of these returns the new entry's id.
+pub fn Rig.pass(self) -> Int { @test_at("230").int_at("id") }
+pub fn Rig.read_dead(self) -> Int { @read("0.2").int_at("id") }
+
+// Returns a reading's status, or its reason if it has failed.
+pub fn Rig.outcome(self, id: Int) -> Text {
+  shown = @meter.get("{@site}/readings/{id}")
+  shown.text_at(if shown.text_at("status") == "failed" { "reason" } else { "status" })
+}
+
 // Sends a statement straight to the database, as a faulty route or another program could, and
 // returns whether this rule refused it.
 pub fn breaks(rule: Str, statement: sql.Statement) -> Bool {

@@ -1,0 +1,128 @@
+import tasks
+import server/scenarios { move_clock }
+import ./scenes { Rig, breaks, new_rig, signed_in, with_server }
+
+with scenarios
+
+test "a reading is provisional until the same meter passes its second test" {
+  with_server(() => {
+    admin = signed_in("admin")
+    rig = new_rig(admin, "depot")
+    neighbor = Rig { ..rig, meter: scenes.new_key(admin, scenes.new_meter(admin, rig.site, "M-2")) }
+    before = rig.pass()
+    move_clock(4m)
+    (first, second) = (rig.read_dead(), rig.read_dead())
+    expect rig.outcome(first) == "provisional"
+
+    move_clock(4m)
+    _ = neighbor.pass()
+    expect rig.test_at("0").status() == 201
+    expect rig.outcome(first) == "provisional"
+
+    after = rig.pass()
+    _ = rig.pass()
+    for id in [first, second] {
+      shown = admin.get("{rig.site}/readings/{id}")
+      expect shown.text_at("status") == "accepted"
+      expect (shown.int_at("test_before_id"), shown.int_at("test_after_id")) == (before, after)
+    }
+  })
+}
+
+test "a test that's too old, or that failed, doesn't open the bracket" {
+  with_server(() => {
+    rig = new_rig(signed_in("admin"), "depot")
+    _ = rig.pass()
+    move_clock(5m + 1s)
+    expect rig.test_at("0").status() == 201
+    reply = rig.read("0")
+    expect reply.json_at("test_before_id") == "null"
+    _ = rig.pass()
+    expect rig.outcome(reply.int_at("id")) == "provisional"
+  })
+}
+
+test "a reading that shows a voltage fails as it arrives" {
+  with_server(() => {
+    rig = new_rig(signed_in("admin"), "depot")
+    _ = rig.pass()
+    (dead, live) = (rig.read("-3"), rig.read("3.001"))
+    expect dead.text_at("status") == "provisional" and live.text_at("status") == "failed"
+    _ = rig.pass()
+    expect rig.outcome(dead.int_at("id")) == "accepted"
+    expect rig.outcome(live.int_at("id")) == "voltage_present"
+
+    failed = rig.meter.get("{rig.site}/readings?status=failed")
+    expect failed.int_at("items.size") == 1 and failed.int_at("items.0.id") == live.int_at("id")
+  })
+}
+
+test "a first test that's sent again doesn't pass for the second, even with a new key" {
+  with_server(() => {
+    admin = signed_in("admin")
+    var rig = new_rig(admin, "depot")
+    before = rig.test_at("230", key: "first").int_at("id")
+    id = rig.read_dead()
+    expect rig.test_at("230", key: "first").int_at("id") == before
+    rig.meter = scenes.new_key(admin, "{rig.site}/meters/1")
+    expect rig.test_at("230", key: "first").int_at("id") == before
+    expect rig.outcome(id) == "provisional"
+  })
+}
+
+test "a key can't post or read another site's readings" {
+  with_server(() => {
+    admin = signed_in("admin")
+    (rig, other) = (new_rig(admin, "depot"), new_rig(admin, "yard"))
+    id = rig.read_dead()
+    expect Rig { ..rig, meter: other.meter }.read("0").status() == 404
+    expect Rig { ..rig, meter: admin }.read("0").status() == 401
+    for path in ["{rig.site}/readings", "{rig.site}/readings/{id}", "{other.site}/readings/{id}"] {
+      expect other.meter.get(path).status() == 404
+    }
+
+    expect other.meter.get("{other.site}/readings").int_at("items.size") == 0
+  })
+}
+
+test "readings that race a test are accepted exactly if they come before it in the log" {
+  with_server(() => {
+    rig = new_rig(signed_in("admin"), "depot")
+    _ = rig.pass()
+    ids = simulate(only: [], () => tasks.map_index(4, i => if i == 2 {
+      rig.pass()
+    } else {
+      rig.read_dead()
+    }))
+
+    for id in [ids[0], ids[1], ids[3]] {
+      expect rig.outcome(id) == if id < ids[2] { "accepted" } else { "provisional" }
+    }
+  })
+}
+
+test "the database refuses to accept a reading without its tests, or to rewrite one" {
+  with_server(() => {
+    rig = new_rig(signed_in("admin"), "depot")
+    expect (rig.pass(), rig.read_dead(), rig.test_at("0").int_at("id")) == (1, 2, 3)
+    for after in [1, 3] {
+      expect breaks(
+        "accepted_is_bracketed",
+        """
+          update reading set status = 'accepted', test_after_id = {after}, decided_at = now() where id = 2
+          """,
+      )
+    }
+
+    expect breaks("reading_is_never_rewritten", "update reading set conductor = 'L2' where id = 2")
+    expect breaks("reading_is_never_deleted", "delete from reading where id = 2")
+
+    expect rig.pass() == 4
+    expect breaks(
+      "verdict_is_final",
+      """
+        update reading set status = 'provisional', test_after_id = null, decided_at = null where id = 2
+        """,
+    )
+  })
+}
