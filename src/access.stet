@@ -8,6 +8,7 @@ import server/api_keys_sql
 import server/auth
 import server/db { Tx }
 import server/http { SignedIn }
+import server/jobs_sql
 import server/members_sql
 import server/owned { Tenant }
 import server/row_ids
@@ -184,3 +185,7 @@ pub fn readings_of(meter: Meter) -> sql.Writable<Readings> {
 }
 
 pub fn readings_at(site: Tenant) -> sql.Writable<Readings> { Readings.writable(site) }
+
+pub fn reading_deadlines() -> jobs_sql.Times<Readings, auth.TenantMarker> {
+  jobs_sql.times(Readings.whole(), "fails_at", key: "id")
+}

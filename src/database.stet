@@ -112,10 +112,12 @@ pub Migrations is db.Schema {
           test_after_id bigint check ((test_after_id is not null) = (status = 'accepted')),
           reason text check ((reason is not null) = (status = 'failed')),
           decided_at timestamptz check ((decided_at is null) = (status = 'provisional')),
+          fails_at timestamptz check ((fails_at is not null) = (status = 'provisional')),
           unique (site_id, id),
           foreign key (site_id, meter_id) references meter (site_id, id),
           foreign key (site_id, test_before_id) references proving_test (site_id, id),
           foreign key (site_id, test_after_id) references proving_test (site_id, id));
+        create index reading_by_deadline on reading (fails_at, id) where fails_at is not null;
         create index reading_by_status on reading (site_id, status, id);
         create index provisional_by_meter on reading (site_id, meter_id, id) where status = 'provisional'
         """,

@@ -19,6 +19,7 @@ import ./managers
 import ./meters
 import ./proving_tests
 import ./readings
+import ./settling
 import ./sites
 import ./sources
 
@@ -31,6 +32,7 @@ fn add_routes(edit router: http.Router<Text>, sender: smtp.Address) {
   proving_tests.add_routes(edit router)
   readings.add_routes(edit router)
   router.background(() => accounts.mail_codes(sender))
+  router.background(settling.close_windows)
   router.health("/healthz", () => true)
 }
 

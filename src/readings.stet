@@ -56,13 +56,15 @@ fn add_reading(meter: Meter, edit tx: Tx, new: NewReading) -> Created<ShownReadi
   }
 
   before = find_test_before(edit tx, meter, reading)
+  fails_at = reading.closes_at() + 1us  // A test at the window's last moment still counts.
   tx.execute("""
     insert into {access.readings_of(meter)} (
       id, meter_id, taken_at, conductor, measured_volts, max_dead_volts, window_minutes, closes_at,
-      test_before_id)
+      fails_at, test_before_id)
     values (
       {reading.id}, {meter.id}, {reading.taken_at}, {new.conductor}, {reading.measured_volts},
-      {reading.max_dead_volts}, {reading.window_minutes}, {reading.closes_at()}, {before?.id})
+      {reading.max_dead_volts}, {reading.window_minutes}, {reading.closes_at()},
+      {fails_at}, {before?.id})
     """)
   settling.settle(edit tx, meter.site, settling.Pending { reading, before }, none, entry.taken_at)
   Created(show_reading(meter.as_viewer(), edit tx, reading.id))

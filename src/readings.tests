@@ -109,7 +109,8 @@ test "the database refuses to accept a reading without its tests, or to rewrite 
       expect breaks(
         "accepted_is_bracketed",
         """
-          update reading set status = 'accepted', test_after_id = {after}, decided_at = now() where id = 2
+          update reading set status = 'accepted', test_after_id = {after}, decided_at = now(),
+            fails_at = null where id = 2
           """,
       )
     }
@@ -121,7 +122,8 @@ test "the database refuses to accept a reading without its tests, or to rewrite 
     expect breaks(
       "verdict_is_final",
       """
-        update reading set status = 'provisional', test_after_id = null, decided_at = null where id = 2
+        update reading set status = 'provisional', test_after_id = null, decided_at = null,
+          fails_at = now() where id = 2
         """,
     )
   })

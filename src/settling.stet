@@ -3,6 +3,7 @@ import json { Json }
 import sql { Row }
 import server/db { Tx }
 import server/owned { Tenant }
+import server/row
 import ./access { Meter, Readings }
 import ./verdict { Reading, Test }
 
@@ -41,6 +42,17 @@ pub fn settle(edit tx: Tx, site: Tenant, pending: Pending, after: Test?, now: Mo
   }
 
   tx.must_change("""
-    update {access.readings_at(site)} set decided_at = {now}, {outcome} where id = {pending.reading.id}
+    update {access.readings_at(site)} set decided_at = {now}, fails_at = null, {outcome}
+    where id = {pending.reading.id}
     """)
+}
+
+// Fails each reading whose window closes without both tests, until the server stops.
+pub fn close_windows() { access.reading_deadlines().when_due_as_owner(close_window) }
+
+// The second test would have settled the reading as it arrived, so there's none to look for.
+fn close_window(site: Tenant, edit tx: Tx, id: Str) {
+  due = lock_pending(edit tx, site, access.readings_at(site).where("id = {id}::int8"))
+  now = row.required(tx.one<Moment>("select clock_timestamp()"))
+  for pending in due { settle(edit tx, site, pending, none, now) }
 }
