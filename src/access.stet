@@ -152,6 +152,8 @@ pub Meters is row_ids.Table {
 
 pub fn managed_meters(manager: Manager) -> sql.Writable<Meters> { Meters.writable(manager.site) }
 
+pub fn meters_at(site: Tenant) -> sql.Rows<Meters> { Meters.readable(site) }
+
 pub type Tests {}
 
 Tests is tables.OfTenant {

@@ -160,5 +160,9 @@ pub Migrations is db.Schema {
         """,
     ),
     db_rules.on_delete("reading_is_never_deleted", "reading", "false"),
+    db.step(
+      "add_reading_told",
+      "alter table reading add column told_at timestamptz, add column told_email text",
+    ),
   ]
 }

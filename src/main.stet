@@ -13,6 +13,7 @@ import server/session
 import server/session_sql
 import ./access
 import ./accounts
+import ./alerts
 import ./database
 import ./mailer
 import ./managers
@@ -33,6 +34,7 @@ fn add_routes(edit router: http.Router<Text>, sender: smtp.Address) {
   readings.add_routes(edit router)
   router.background(() => accounts.mail_codes(sender))
   router.background(settling.close_windows)
+  router.background(() => alerts.send_queued(sender))
   router.health("/healthz", () => true)
 }
 

@@ -39,6 +39,7 @@ data ShownReading is Row {
   test_before_id: Int?,
   test_after_id: Int?,
   decided_at: Moment?,
+  told_at: Moment?,  // when the relay took the supervisor's mail
 }
 
 ShownReading is Json { writes_null = true }

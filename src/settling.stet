@@ -5,6 +5,7 @@ import server/db { Tx }
 import server/owned { Tenant }
 import server/row
 import ./access { Meter, Readings }
+import ./alerts
 import ./verdict { Reading, Test }
 
 pub type Status = provisional | accepted | failed
@@ -35,10 +36,18 @@ fn lock_pending(edit tx: Tx, site: Tenant, rows: sql.Writable<Readings>) -> List
 }
 
 pub fn settle(edit tx: Tx, site: Tenant, pending: Pending, after: Test?, now: Moment) {
+  // A reading is never marked failed without a mail to the supervisor being queued.
+  claim if succeeds and verdict.judge(pending.reading, pending.before, after, now) is :failed(_) {
+    alerts.queue(reading_id: pending.reading.id) returned _
+  }
+
   outcome: sql.Assign<Readings> = match verdict.judge(pending.reading, pending.before, after, now) {
     :provisional => return
     :accepted(test_id) => "status = 'accepted', test_after_id = {test_id}"
-    :failed(reason) => "status = 'failed', reason = {reason}"
+    :failed(reason) => {
+      alerts.queue(edit tx, site, pending.reading.id)
+      "status = 'failed', reason = {reason}"
+    }
   }
 
   tx.must_change("""
