@@ -36,7 +36,7 @@ data InSite { site: Text }
 
 // Someone who manages the site in the path. Anyone else gets 404. A change locks the site, so the
 // changes that its managers make take turns.
-pub check Manager { site: Tenant, pub readonly caller: SignedIn<Text> }
+pub check Manager { pub readonly site: Tenant, pub readonly caller: SignedIn<Text> }
 
 pub Manager is verbs.Caller<Text> {
   checks = ["manager"]
@@ -66,10 +66,8 @@ pub Meter is verbs.Caller<Text> {
   }
 }
 
-pub fn Meter.as_viewer(self) -> Viewer { Viewer { site: @site } }
-
 // One of the managers or the meters of the site in the path.
-pub check Viewer { site: Tenant }
+pub check Viewer { pub readonly site: Tenant }
 
 pub Viewer is verbs.Caller<Text> {
   checks = ["manager or meter"]
@@ -94,6 +92,8 @@ fn site_of_key(edit tx: Tx, key_id: Str, given: InSite) -> Tenant {
 fn key_revoked() -> error.Error { error.new(401, code: "key_revoked") }
 
 // ## Tables
+// A Tenant comes only from one of the callers above, or from the row or the job that's being worked
+// on.
 
 data Membership is Row { role: Text }
 pub type Managers = tables.Seats<Membership>
@@ -135,7 +135,7 @@ pub Sources is row_ids.Table {
 
 pub fn managed_sources(manager: Manager) -> sql.Writable<Sources> { Sources.writable(manager.site) }
 
-pub fn sources(viewer: Viewer) -> sql.Rows<Sources> { Sources.readable(viewer.site) }
+pub fn sources_at(site: Tenant) -> sql.Rows<Sources> { Sources.readable(site) }
 
 pub type Meters {}
 
@@ -180,13 +180,13 @@ pub Readings is row_ids.Table {
   fn column() -> row_ids.Column { Readings.whole().ids_in("id") }
 }
 
-pub fn readings(viewer: Viewer) -> sql.Rows<Readings> { Readings.readable(viewer.site) }
+pub fn readings_at(site: Tenant) -> sql.Rows<Readings> { Readings.readable(site) }
 
 pub fn readings_of(meter: Meter) -> sql.Writable<Readings> {
   Readings.writable(meter.site).restrict_to("meter_id = {meter.id}")
 }
 
-pub fn readings_at(site: Tenant) -> sql.Writable<Readings> { Readings.writable(site) }
+pub fn readings_to_settle(site: Tenant) -> sql.Writable<Readings> { Readings.writable(site) }
 
 pub fn reading_deadlines() -> jobs_sql.Times<Readings, auth.TenantMarker> {
   jobs_sql.times(Readings.whole(), "fails_at", key: "id")

@@ -94,7 +94,7 @@ fn Failure.message(self) -> Text {
 
 fn mark_told(site: Tenant, edit tx: Tx, reading_id: Text, address: Text) {
   tx.must_change("""
-    update {access.readings_at(site)} set told_at = now(), told_email = {address}
+    update {access.readings_to_settle(site)} set told_at = now(), told_email = {address}
     where id = {reading_id}::int8
     """)
 }

@@ -14,6 +14,7 @@ import server/session_sql
 import ./access
 import ./accounts
 import ./alerts
+import ./audit
 import ./database
 import ./mailer
 import ./managers
@@ -32,6 +33,7 @@ fn add_routes(edit router: http.Router<Text>, sender: smtp.Address) {
   meters.add_routes(edit router)
   proving_tests.add_routes(edit router)
   readings.add_routes(edit router)
+  audit.add_routes(edit router)
   router.background(() => accounts.mail_codes(sender))
   router.background(settling.close_windows)
   router.background(() => alerts.send_queued(sender))

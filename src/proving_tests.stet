@@ -33,7 +33,7 @@ data ProvingTest is Json, Row {
 }
 
 fn add_test(meter: Meter, edit tx: Tx, new: NewTest) -> Created<ProvingTest> {
-  source = error.found(tx.find<Source>(access.sources(meter.as_viewer()), new.source_id))
+  source = error.found(tx.find<Source>(access.sources_at(meter.site), new.source_id))
   if source.retired_at is not none {
     fail error.conflict("That source has been retired.", code: "source_retired")
   }

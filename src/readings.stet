@@ -68,7 +68,7 @@ fn add_reading(meter: Meter, edit tx: Tx, new: NewReading) -> Created<ShownReadi
       {fails_at}, {before?.id})
     """)
   settling.settle(edit tx, meter.site, settling.Pending { reading, before }, none, entry.taken_at)
-  Created(show_reading(meter.as_viewer(), edit tx, reading.id))
+  Created(row.required(tx.find<ShownReading>(access.readings_of(meter), reading.id)))
 }
 
 // If the meter's latest passing test is too old, so are all of the others.
@@ -81,7 +81,7 @@ fn find_test_before(edit tx: Tx, meter: Meter, reading: Reading) -> Test? {
 }
 
 fn show_reading(viewer: Viewer, edit tx: Tx, id: Int) -> ShownReading {
-  error.found(tx.find<ShownReading>(access.readings(viewer), id))
+  error.found(tx.find<ShownReading>(access.readings_at(viewer.site), id))
 }
 
 data Filter is http.Query { status: Status? = none }
@@ -92,7 +92,7 @@ fn list_readings(
   filter: Filter,
   paging: Paging,
 ) -> Page<ShownReading> {
-  var rows = access.readings(viewer)
+  var rows = access.readings_at(viewer.site)
   if filter.status is some(status) { rows = rows.where("status = {status}") }
   tx.page<ShownReading>(rows, "id desc", paging.page())
 }

@@ -51,7 +51,7 @@ pub fn settle(edit tx: Tx, site: Tenant, pending: Pending, after: Test?, now: Mo
   }
 
   tx.must_change("""
-    update {access.readings_at(site)} set decided_at = {now}, fails_at = null, {outcome}
+    update {access.readings_to_settle(site)} set decided_at = {now}, fails_at = null, {outcome}
     where id = {pending.reading.id}
     """)
 }
@@ -61,7 +61,7 @@ pub fn close_windows() { access.reading_deadlines().when_due_as_owner(close_wind
 
 // The second test would have settled the reading as it arrived, so there's none to look for.
 fn close_window(site: Tenant, edit tx: Tx, id: Str) {
-  due = lock_pending(edit tx, site, access.readings_at(site).where("id = {id}::int8"))
+  due = lock_pending(edit tx, site, access.readings_to_settle(site).where("id = {id}::int8"))
   now = row.required(tx.one<Moment>("select clock_timestamp()"))
   for pending in due { settle(edit tx, site, pending, none, now) }
 }

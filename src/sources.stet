@@ -45,7 +45,7 @@ fn add_source(manager: Manager, edit tx: Tx, new: NewSource) -> Created<Source> 
 }
 
 fn list_sources(viewer: Viewer, edit tx: Tx, paging: Paging) -> Page<Source> {
-  tx.page<Source>(access.sources(viewer), "id", paging.page())
+  tx.page<Source>(access.sources_at(viewer.site), "id", paging.page())
 }
 
 fn retire_source(manager: Manager, edit tx: Tx, id: Int) {

@@ -1,0 +1,87 @@
+// A site's whole log as a CSV file, with its tests and readings in the order that they were taken.
+import csv
+import error
+import sql { Row }
+import tasks
+import server/db
+import server/http
+import server/sheets
+import server/verbs { Verbs }
+import ./access { Manager }
+import ./values { Volts }
+import ./verdict { Reason }
+
+pub fn add_routes(edit router: http.Router<Text>) {
+  router.stream("GET /sites/:site/log.csv", (manager: Manager, edit out: http.Stream) => {
+    out.send_with(
+      http.bytes(200, sheets.content_type, []).as_attachment("verification-log.csv"),
+      to => { write_log(manager, text => to.add(text)) },
+    )
+  })
+}
+
+// A test leaves a reading's columns empty, and a reading a test's.
+data Line is Row, csv.Csv {
+  id: Int,
+  taken_at: Moment,
+  kind: Text,
+  meter: Text,
+  measured_volts: Volts,
+  result: Text,
+  source: Text?,
+  nominal_volts: Volts?,
+  tolerance_volts: Volts?,
+  conductor: Text?,
+  max_dead_volts: Volts?,
+  window_minutes: Int?,
+  test_before_id: Int?,
+  test_after_id: Int?,
+  reason: Reason?,
+  decided_at: Moment?,
+  supervisor_told_at: Moment?,
+  supervisor_email: Text?,
+}
+
+const batch_size = 500
+
+// A log only grows, so it's never all in memory. Each batch is a query of its own, so that a slow
+// client holds no connection to the database.
+fn write_log(manager: Manager, add: fn(Str) fails error.Error) {
+  var sheet = csv.Writer.for_people(','), last_id = 0
+  sheet.write_header<Line>()
+  add("\u{feff}")  // Without this mark, Excel garbles letters outside ASCII.
+  loop {
+    batch = tasks.limit_waits(30s, () => lines_after(manager, last_id))
+    for line in batch {
+      sheet.write_record(line) catch e { panic("every Line can be written: {e}") }
+      last_id = line.id
+    }
+
+    add(sheet.take_text())
+    if batch.size < batch_size { return }
+  }
+}
+
+fn lines_after(manager: Manager, last_id: Int) -> List<Line> {
+  site = manager.site
+  db.all<Line>("""
+    select entry.*, meter.name as meter
+    from (
+      (select proving_test.id, taken_at, 'proving_test' as kind, meter_id, measured_volts,
+        case when passed then 'passed' else 'failed' end as result,
+        source.name as source, nominal_volts, tolerance_volts,
+        null as conductor, null as max_dead_volts, null as window_minutes,
+        null as test_before_id, null as test_after_id, null as reason, null as decided_at,
+        null as supervisor_told_at, null as supervisor_email
+      from {access.tests_at(site)} join {access.sources_at(site)} on source.id = source_id
+      where proving_test.id > {last_id} order by proving_test.id limit {batch_size})
+      union all
+      (select id, taken_at, 'reading', meter_id, measured_volts, status, null, null, null,
+        conductor, max_dead_volts, window_minutes, test_before_id, test_after_id, reason, decided_at,
+        told_at, told_email
+      from {access.readings_at(site)} where id > {last_id} order by id limit {batch_size})
+    ) entry
+    join {access.meters_at(site)} on meter.id = entry.meter_id
+    order by entry.id limit {batch_size}
+    """)
+}
