@@ -31,7 +31,7 @@ test "a mailed code replaces a forgotten password once, and ends the old session
 test "a disabled manager is shut out until they're enabled" {
   with_server(() => {
     (ann, admin) = (new_manager("ann"), signed_in("admin"))
-    id = try_log_in("ann", scenes.password).text_at("id")
+    id = scenes.id_of("ann")
     expect ann.post("/accounts/{id}/disable", "").status() == 403
     expect admin.post("/accounts/{id}/disable", "").status() == 204
     expect ann.post("/logout", "").status() == 401

@@ -1,10 +1,8 @@
 import tasks
 import server/scenarios
-import ./scenes { new_manager, new_site, with_server }
+import ./scenes { id_of, new_manager, new_site, with_server }
 
 with scenarios
-
-fn id_of(name: Str) -> Text { scenes.try_log_in(name, scenes.password).text_at("id") }
 
 test "a manager lets another into a site, and removes them again" {
   with_server(() => {

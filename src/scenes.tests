@@ -31,6 +31,8 @@ pub fn try_log_in(name: Str, given: Str) -> Reply {
 
 pub fn signed_in(name: Str) -> TestClient { as_user(name).with_login(try_log_in(name, password)) }
 
+pub fn id_of(name: Str) -> Text { try_log_in(name, password).text_at("id") }
+
 pub fn email_of(name: Str) -> Text { json.object().put("email", "{name}@example.com").finish() }
 
 // Returns the code in the mail that `ask` leads to.
