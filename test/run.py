@@ -1,0 +1,149 @@
+#!/usr/bin/env python3
+# Races two copies of the built server on one database, with a real mail relay. It's given the
+# program's path in PROGRAM, free ports from PORT, and an empty database in DATABASE_URL.
+import csv
+import http.client
+import io
+import json
+import os
+import socket
+import socketserver
+import subprocess
+import threading
+import time
+import uuid
+from concurrent.futures import ThreadPoolExecutor
+
+FIRST_PORT = int(os.environ["PORT"])
+PORTS, RELAY_PORT = [FIRST_PORT, FIRST_PORT + 1], FIRST_PORT + 2
+PASSWORD = "a long password for tests"
+BACKLOG = 2000
+mails = []
+
+
+class Relay(socketserver.StreamRequestHandler):
+    def handle(self):
+        self.wfile.write(b"220 relay\r\n")
+        for line in self.rfile:
+            if line.startswith(b"QUIT"):
+                return
+            if line.startswith(b"DATA"):
+                self.wfile.write(b"354 go on\r\n")
+                mails.append(b"".join(iter(self.rfile.readline, b".\r\n")).decode())
+            self.wfile.write(b"250 ok\r\n")
+
+
+def wait_until(condition):
+    deadline = time.monotonic() + 60
+    while not condition():
+        assert time.monotonic() < deadline, "it didn't happen in time"
+        time.sleep(0.05)
+
+
+def is_listening(port):
+    with socket.socket() as probe:
+        return probe.connect_ex(("127.0.0.1", port)) == 0
+
+
+def start(port):
+    settings = {
+        "PORT": str(port),
+        "ADMIN_EMAIL": "admin@example.com",
+        "ADMIN_PASSWORD": PASSWORD,
+        "SMTP": f"127.0.0.1:{RELAY_PORT}",
+        "MAIL_FROM": "log@example.com",
+    }
+    with open(f"server-{port}.log", "w") as log:
+        return subprocess.Popen([os.environ["PROGRAM"]], env={**os.environ, **settings}, stderr=log)
+
+
+def call(token, method, path, body=None, copy=0, key=None):
+    """Returns the body of a reply, which has to be a success."""
+    headers = {"Content-Type": "application/json", "Idempotency-Key": key or str(uuid.uuid4())}
+    if token:
+        headers["Authorization"] = f"Bearer {token}"
+    connection = http.client.HTTPConnection("127.0.0.1", PORTS[copy % 2], timeout=60)
+    connection.request(method, path, None if body is None else json.dumps(body), headers)
+    response = connection.getresponse()
+    text = response.read().decode("utf-8-sig")
+    connection.close()
+    assert response.status < 300, (method, path, response.status, text)
+    return text if path.endswith(".csv") else json.loads(text)
+
+
+class Rig:
+    """A new site, with one source and one meter."""
+
+    def __init__(self, manager, name):
+        self.manager = manager
+        settings = {"name": name, "supervisor_email": "sue@example.com", "window_minutes": 1440}
+        self.site = "/sites/" + call(manager, "POST", "/sites", settings)["id"]
+        source = {"name": name, "nominal_volts": 230, "tolerance_volts": 23}
+        self.source_id = call(manager, "POST", f"{self.site}/sources", source)["id"]
+        meter_id = call(manager, "POST", f"{self.site}/meters", {"name": name})["id"]
+        key_path = f"{self.site}/meters/{meter_id}/key"
+        self.key = call(manager, "POST", key_path, {"password": PASSWORD})["key"]
+
+    def prove(self, **how):
+        test = {"source_id": self.source_id, "measured_volts": 231.5}
+        return call(self.key, "POST", f"{self.site}/proving-tests", test, **how)
+
+    def read(self, volts=0.2, conductor="L1", **how):
+        reading = {"conductor": conductor, "measured_volts": volts}
+        return call(self.key, "POST", f"{self.site}/readings", reading, **how)
+
+    def log(self):
+        return list(csv.DictReader(io.StringIO(call(self.manager, "GET", f"{self.site}/log.csv"))))
+
+
+def each_reading_gets_the_tests_beside_it(rig, pool):
+    rig.prove()
+    list(pool.map(lambda i: (rig.prove if i % 5 == 0 else rig.read)(copy=i), range(300)))
+    rig.prove()
+    log = rig.log()
+    assert len(log) == 302
+    tests = [int(line["id"]) for line in log if line["kind"] == "proving_test"]
+    for line in log:
+        if line["kind"] == "reading":
+            assert line["result"] == "accepted", line
+            assert int(line["test_before_id"]) == max(i for i in tests if i < int(line["id"])), line
+            assert int(line["test_after_id"]) == min(i for i in tests if i > int(line["id"])), line
+
+
+def twins_are_recorded_once(rig, pool):
+    assert len(set(pool.map(lambda i: rig.prove(copy=i, key="twin")["id"], range(8)))) == 1
+    assert len(rig.log()) == 1
+
+
+def one_test_accepts_a_backlog(rig, pool):
+    rig.prove()
+    list(pool.map(lambda i: rig.read(copy=i), range(BACKLOG)))
+    rig.prove()
+    assert [line["result"] for line in rig.log()] == ["passed"] + ["accepted"] * BACKLOG + ["passed"]
+
+
+def the_largest_reading_is_mailed_once(rig):
+    longest = "\U0001f50c" * 200
+    assert rig.read(-2_000_000, longest)["reason"] == "voltage_present"
+    wait_until(lambda: rig.log()[0]["supervisor_told_at"])
+    assert rig.log()[0]["conductor"] == longest
+    assert len(mails) == 1 and "sue@example.com" in mails[0], mails
+
+
+socketserver.ThreadingTCPServer.allow_reuse_address = True
+socketserver.ThreadingTCPServer.daemon_threads = True
+relay = socketserver.ThreadingTCPServer(("127.0.0.1", RELAY_PORT), Relay)
+threading.Thread(target=relay.serve_forever, daemon=True).start()
+servers = [start(port) for port in PORTS]
+try:
+    wait_until(lambda: all(map(is_listening, PORTS)))
+    admin = call(None, "POST", "/login", {"email": "admin@example.com", "password": PASSWORD})["token"]
+    with ThreadPoolExecutor(8) as pool:
+        each_reading_gets_the_tests_beside_it(Rig(admin, "race"), pool)
+        twins_are_recorded_once(Rig(admin, "twins"), pool)
+        one_test_accepts_a_backlog(Rig(admin, "backlog"), pool)
+    the_largest_reading_is_mailed_once(Rig(admin, "\u00e9" * 200))
+finally:
+    for server in servers:
+        server.kill()
+        server.wait()
