@@ -83,11 +83,12 @@ pub fn Reading.closes_at(self) -> Moment {
 pub proof fn failure_is_final(
   reading: Reading,
   before: Test?,
+  after: Test?,
   failed_at: Moment,
   late: Test,
   now: Moment,
 ) {
-  require judge(reading, before, none, failed_at) is :failed(_) and late.taken_at >= failed_at
+  require judge(reading, before, after, failed_at) is :failed(_) and late.taken_at >= failed_at
   claim judge(reading, before, late, now) is not :accepted(_)
 }
 
