@@ -26,3 +26,25 @@
 5. The site's supervisor is told of every reading that fails.
 6. A key or a manager of one site can never post or read another site's records.
 7. Nothing in the log is lost, recorded twice, or rewritten.
+
+## Other rules
+- Both edges of a window count, and so do both edges of a tolerance.
+- One pair of tests can bracket any number of readings, and one test can end a bracket and begin the
+  next. The two tests needn't use the same source.
+- A reading names the latest passing test before it, and the first one after it.
+- A reading keeps the window that its site had when it was taken.
+- A site's `max_dead_volts` is 0 to 50, applies in either polarity, and can't be changed.
+- A source is refused if a voltage that counts as dead would be within its tolerance.
+- A source can't be edited. A test on a retired one gets 409 and isn't recorded, but earlier tests
+  on it still count.
+- Sites, meters and log entries are never deleted, and a meter can't be renamed or moved.
+- A meter's key keeps working after the manager who made it has left. Revoking it doesn't withdraw
+  the meter's earlier tests.
+- Any account can add a site. The admin sees only the sites that they manage, like anyone else.
+- A site's last manager can't be removed, but can be disabled. Nobody then reaches its log until the
+  admin enables them again.
+- A supervisor is an address, and needs no account. Their mail is tried until the relay takes it,
+  every 15 minutes if the relay refuses it, and goes to the address that the site has at that try.
+  After a crash it can arrive twice.
+- A download has every entry that was saved before it began. It may leave out later ones.
+- Entries are numbered across all sites, so one site's log has gaps in its ids.
