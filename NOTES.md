@@ -13,14 +13,20 @@
    reading, fail, pass within the window is accepted. The failed test is in the log.
 5. **Should a reading with no test before it fail at once?** It can never be accepted. As the spec
    is worded, it's provisional until its window closes. Its `test_before_id` is null meanwhile.
+6. **Should a live reading spoil a dead one on the same conductor?** The spec judges each reading
+   alone, and a conductor is only a name that the meter sends. So after pass, 0 V, 230 V, pass, the
+   0 V reading is accepted. The 230 V one fails, and the supervisor is told of it.
 
 ## Rules that must always hold
 1. A proving test passes only if the measured voltage is within the source's tolerance of its
    nominal value.
-2. A reading is accepted when, and only when, the same meter passed a proving test no more than the
-   window before it, and another no more than the window after it.
-3. A conductor that showed a voltage is never accepted as dead, and a meter that showed a live
-   source as dead never passes.
+2. A reading is accepted when, and only when, it shows no voltage above its site's limit, and the
+   same meter passed a proving test no more than the window before it, and another no more than the
+   window after it. The one exception is rule 4: if the database's clock is set back after a reading
+   has failed, a test that's then timed inside its window doesn't change that.
+3. A reading that shows a voltage above its site's limit is never accepted, and a test that shows a
+   live source as dead never passes. Each reading is judged alone, whatever others on its conductor
+   showed.
 4. A reading whose window has closed without both tests is marked failed, and is never later
    accepted.
 5. The site's supervisor is told of every reading that fails.

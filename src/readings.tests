@@ -57,6 +57,16 @@ test "a reading that shows a voltage fails as it arrives" {
   })
 }
 
+test "each reading is judged alone, whatever its conductor showed before or after it" {
+  with_server(() => {
+    rig = new_rig(signed_in("admin"), "depot")
+    _ = rig.pass()
+    ids = [rig.read_dead(), rig.read("230").int_at("id"), rig.read_dead()]
+    _ = rig.pass()
+    expect ids.map(id => rig.outcome(id)) == ["accepted", "voltage_present", "accepted"]
+  })
+}
+
 test "a first test that's sent again doesn't pass for the second, even with a new key" {
   with_server(() => {
     admin = signed_in("admin")
