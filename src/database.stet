@@ -164,5 +164,19 @@ pub Migrations is db.Schema {
       "add_reading_told",
       "alter table reading add column told_at timestamptz, add column told_email text",
     ),
+    db_rules.on_update("site_keeps_its_limit", "site", "new.max_dead_volts = old.max_dead_volts"),
+    db_rules.on_insert(
+      "source_is_clearly_live",
+      "source",
+      """
+        abs(new.nominal_volts) - new.tolerance_volts
+          > (select max_dead_volts from site where id = new.site_id)
+        """,
+    ),
+    db_rules.on_insert(
+      "reading_has_its_sites_limit",
+      "reading",
+      "new.max_dead_volts = (select max_dead_volts from site where id = new.site_id)",
+    ),
   ]
 }

@@ -57,6 +57,43 @@ test "a reading that shows a voltage fails as it arrives" {
   })
 }
 
+test "a reading is held to its own site's limit, in either polarity" {
+  with_server(() => {
+    admin = signed_in("admin")
+    limits: List<Volts> = [0, 0.5, 3, 50]
+    rigs = limits.map(limit => new_rig(admin, "site{limit.units}", limit))
+    for at, rig in rigs {
+      limit = limits[at]
+      _ = rig.pass()
+      shown: List<Volts> = [limit, -limit, limit + 0.001, -limit - 0.001]
+      ids = shown.map(volts => rig.read("{volts}").int_at("id"))
+      _ = rig.pass()
+      expect ids.map(id => rig.outcome(id))
+        == ["accepted", "accepted", "voltage_present", "voltage_present"]
+    }
+  })
+}
+
+test "the database refuses a reading that has another limit than its site's" {
+  with_server(() => {
+    admin = signed_in("admin")
+    (rig, _) = (new_rig(admin, "depot", 0.5), new_rig(admin, "yard", 3))
+    _ = rig.read_dead()
+    limits: List<Volts> = [3, 0.499, 0.5]
+    for limit in limits {
+      expect (limit != 0.5) == breaks(
+        "reading_has_its_sites_limit",
+        """
+          insert into reading (id, site_id, meter_id, taken_at, conductor, measured_volts,
+            max_dead_volts, window_minutes, closes_at, fails_at)
+          select 9, site_id, meter_id, taken_at, conductor, measured_volts,
+            {limit}, window_minutes, closes_at, fails_at from reading
+          """,
+      )
+    }
+  })
+}
+
 test "each reading is judged alone, whatever its conductor showed before or after it" {
   with_server(() => {
     rig = new_rig(signed_in("admin"), "depot")

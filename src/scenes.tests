@@ -11,6 +11,7 @@ import server/scenarios {
 import server/test_db
 import ./database
 import ./main
+import ./values { Volts }
 
 pub const password: Str = "a long password for tests"
 
@@ -58,11 +59,12 @@ pub fn new_manager(name: Str) -> TestClient {
 }
 
 // Returns the path of a new site, whose window is five minutes.
-pub fn new_site(manager: TestClient, name: Str) -> Text {
+pub fn new_site(manager: TestClient, name: Str, max_dead: Volts = 3) -> Text {
   body = json.object()
     .put("name", name)
     .put("supervisor_email", "{name}.supervisor@example.com")
     .put("window_minutes", 5)
+    .put("max_dead_volts", max_dead)
     .finish()
   "/sites/{manager.post("/sites", body).text_at("id")}"
 }
@@ -89,8 +91,8 @@ pub fn new_key(manager: TestClient, meter_path: Str) -> TestClient {
 // A meter, and the site and the source that it's used at.
 pub data Rig { site: Text, source_id: Int, meter: TestClient }
 
-pub fn new_rig(manager: TestClient, name: Str) -> Rig {
-  site = new_site(manager, name)
+pub fn new_rig(manager: TestClient, name: Str, max_dead: Volts = 3) -> Rig {
+  site = new_site(manager, name, max_dead)
   meter = new_key(manager, new_meter(manager, site, "{name} meter"))
   Rig { source_id: new_source(manager, site), site, meter }
 }

@@ -1,5 +1,5 @@
 import server/scenarios
-import ./scenes { new_site, signed_in, with_server }
+import ./scenes { breaks, new_site, signed_in, with_server }
 
 with scenarios
 
@@ -22,6 +22,46 @@ test "a source is refused unless a dead meter would fail on it" {
     }
 
     expect admin.get("{site}/sources").int_at("items.size") == 3
+  })
+}
+
+test "a source is held to its own site's limit" {
+  with_server(() => {
+    admin = signed_in("admin")
+    (strict, lax) = (new_site(admin, "depot", 0.5), new_site(admin, "yard", 50))
+    for (site, nominal, status) in [
+      (strict, "1.501", 201),
+      (strict, "1.5", 400),
+      (lax, "51.001", 201),
+      (lax, "-51.001", 201),
+      (lax, "51", 400),
+      (lax, "-51", 400),
+      (lax, "12", 400),
+    ] {
+      body = "\{\"name\":\"Socket\",\"nominal_volts\":{nominal},\"tolerance_volts\":1}"
+      expect admin.post("{site}/sources", body).status() == status
+    }
+  })
+}
+
+test "the database refuses a source that a dead meter would pass on, or a change of the limit" {
+  with_server(() => {
+    admin = signed_in("admin")
+    _ = (new_site(admin, "depot", 3), new_site(admin, "yard", 50))
+    for (nominal, is_refused) in [(12, true), (51, true), (-51, true), (52, false), (-52, false)] {
+      expect is_refused == breaks(
+        "source_is_clearly_live",
+        """
+          insert into source (site_id, name, nominal_volts, tolerance_volts)
+          select id, 'Socket', {nominal}, 1 from site where name = 'yard'
+          """,
+      )
+    }
+
+    expect breaks(
+      "site_keeps_its_limit",
+      "update site set max_dead_volts = 50 where name = 'depot'",
+    )
   })
 }
 
