@@ -178,5 +178,21 @@ pub Migrations is db.Schema {
       "reading",
       "new.max_dead_volts = (select max_dead_volts from site where id = new.site_id)",
     ),
+    // A test is only checked against its source as it's added, and the log shows these columns.
+    db_rules.on_update(
+      "source_is_never_rewritten",
+      "source",
+      """
+        (new.id, new.site_id, new.name, new.nominal_volts, new.tolerance_volts)
+          = (old.id, old.site_id, old.name, old.nominal_volts, old.tolerance_volts)
+        """,
+    ),
+    db_rules.on_delete("source_is_never_deleted", "source", "false"),
+    db_rules.on_update(
+      "meter_is_never_rewritten",
+      "meter",
+      "(new.id, new.site_id, new.name) = (old.id, old.site_id, old.name)",
+    ),
+    db_rules.on_delete("meter_is_never_deleted", "meter", "false"),
   ]
 }

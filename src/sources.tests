@@ -76,3 +76,31 @@ test "a retired source stays listed" {
     expect admin.get("{site}/sources").text_at("items.0.retired_at").starts_with("2027-03-01")
   })
 }
+
+test "the database refuses to change what a test was judged by" {
+  with_server(() => {
+    admin = signed_in("admin")
+    (rig, _) = (scenes.new_rig(admin, "depot"), new_site(admin, "yard"))
+    (_, unused) = (rig.pass(), scenes.new_source(admin, rig.site))
+    rule = "source_is_never_rewritten"
+    expect breaks(rule, "update source set nominal_volts = 400 where id = {rig.source_id}")
+    expect breaks(rule, "update source set tolerance_volts = 22 where id = {rig.source_id}")
+    expect breaks(rule, "update source set name = 'Socket' where id = {rig.source_id}")
+    expect breaks(rule, "update source set id = 9 where id = {unused}")
+    expect breaks(
+      rule,
+      "update source set site_id = (select id from site where name = 'yard') where id = {unused}",
+    )
+    expect not breaks(rule, "update source set retired_at = now() where id = {rig.source_id}")
+
+    // The foreign key allows this, since the id is back before the statement ends.
+    expect breaks(
+      "source_is_never_deleted",
+      """
+        with gone as (delete from source where id = {rig.source_id} returning *)
+        insert into source (id, site_id, name, nominal_volts, tolerance_volts)
+        select id, site_id, name, 400, tolerance_volts from gone
+        """,
+    )
+  })
+}
