@@ -1,0 +1,115 @@
+// The database's rules for a verdict, on rows that are written straight into it. That's the only
+// way to put a test within a microsecond of a window's edge.
+import server/scenarios
+import server/test_db
+import ./scenes { breaks, new_meter, new_rig, signed_in, with_server }
+import ./values { Volts }
+
+with scenarios
+
+// A proving test. `gap` is how long before or after the reading it was taken.
+data Side { gap: Duration = 1m, meter_id: Int = 1, passed: Bool = true }
+
+// A reading by meter 1 with a window of five minutes, and the tests on either side of it. The
+// defaults are a reading that's rightly accepted.
+data Bracket { before: Side? = Side {}, volts: Volts = 0.2, after: Side? = Side {} }
+
+fn with_two_meters(scene: fn()) {
+  with_server(() => {
+    admin = signed_in("admin")
+    _ = new_meter(admin, new_rig(admin, "depot").site, "M-2")
+    scene()
+  })
+}
+
+// Each bracket has a day of its own, which is too far off for the job to close its window.
+fn time_of(id: Int) -> Moment { Moment.from_seconds(2_000_000_000) + 24h * id }
+
+fn insert_test(id: Int, taken_at: Moment, side: Side) {
+  _ = db.must_change("""
+    insert into proving_test (id, site_id, meter_id, taken_at, source_id, measured_volts, passed)
+    select {id}, site_id, {side.meter_id}, {taken_at}, id, {if side.passed { 230 } else { 0 }},
+      {side.passed}
+    from source
+    """)
+}
+
+// Adds the reading, which is provisional, and returns its id. Its tests have the ids beside that,
+// and it names the one at `names` from its own as the first.
+fn Bracket.insert(self, names: Int = -1) -> Int {
+  id = 10 * (test_db.rows("select id from reading").size + 1)
+  taken_at = time_of(id)
+  with db.Pool = db.new_pool(), db.Db = test_db.of_scene() {
+    if @before is some(side) { insert_test(id - 1, taken_at - side.gap, side) }
+    if @after is some(side) { insert_test(id + 1, taken_at + side.gap, side) }
+    _ = db.must_change("""
+      insert into reading (id, site_id, meter_id, taken_at, conductor, measured_volts,
+        max_dead_volts, window_minutes, closes_at, fails_at, test_before_id)
+      select {id}, id, 1, {taken_at}, 'L1', {@volts}, 3, 5, {taken_at + 5m}, {taken_at + 5m + 1us},
+        {@before.map(_ => id + names)}
+      from site
+      """)
+  }
+
+  id
+}
+
+fn can_accept(id: Int, test_after_id: Int) -> Bool {
+  not breaks(
+    "accepted_is_bracketed",
+    """
+      update reading
+      set status = 'accepted', test_after_id = {test_after_id}, decided_at = now(), fails_at = null
+      where id = {id}
+      """,
+  )
+}
+
+// None of these counts as the test on its side of a reading.
+const bad_sides: List<Side> = [
+  Side { passed: false },
+  Side { meter_id: 2 },
+  Side { gap: 5m + 1us },
+  Side { gap: -1us },
+]
+
+test "the database accepts a dead reading between two tests, up to every edge" {
+  with_two_meters(() => {
+    for bracket in [
+      Bracket {},
+      Bracket { before: Side { gap: 5m }, volts: 3, after: Side { gap: 5m } },
+      Bracket { before: Side { gap: 0s }, volts: -3, after: Side { gap: 0s } },
+    ] {
+      id = bracket.insert()
+      expect can_accept(id, id + 1)
+    }
+  })
+}
+
+test "the database refuses to accept a reading that's live, or lacks a good test on either side" {
+  with_two_meters(() => {
+    var brackets: List<Bracket> = [
+      Bracket { before: none },
+      Bracket { volts: 3.001 },
+      Bracket { volts: -3.001 },
+    ]
+    for side in bad_sides {
+      brackets.extend([Bracket { before: side }, Bracket { after: side }])
+    }
+
+    for bracket in brackets {
+      id = bracket.insert()
+      expect not can_accept(id, id + 1)
+    }
+  })
+}
+
+test "the database refuses to let one test stand for both, even at the reading's own time" {
+  with_two_meters(() => {
+    tied = Bracket { before: Side { gap: 0s }, after: Side { gap: 0s } }
+    for only in [-1, 1] {
+      id = tied.insert(names: only)
+      expect not can_accept(id, id + only)
+    }
+  })
+}
