@@ -194,5 +194,26 @@ pub Migrations is db.Schema {
       "(new.id, new.site_id, new.name) = (old.id, old.site_id, old.name)",
     ),
     db_rules.on_delete("meter_is_never_deleted", "meter", "false"),
+    // This looks at all of the meter's tests, and not just at those that the code found.
+    db_rules.on_update(
+      "failure_has_a_true_reason",
+      "reading",
+      """
+        old.status = 'failed' or new.status <> 'failed'
+        or (new.reason = 'voltage_present' and abs(new.measured_volts) > new.max_dead_volts)
+        or (new.reason = 'no_test_before'
+          and new.decided_at > new.taken_at + make_interval(mins => new.window_minutes)
+          and not exists (
+            select 1 from proving_test
+            where site_id = new.site_id and meter_id = new.meter_id and passed and id < new.id
+              and taken_at between new.taken_at - make_interval(mins => new.window_minutes) and new.taken_at))
+        or (new.reason = 'no_test_after'
+          and new.decided_at > new.taken_at + make_interval(mins => new.window_minutes)
+          and not exists (
+            select 1 from proving_test
+            where site_id = new.site_id and meter_id = new.meter_id and passed and id > new.id
+              and taken_at between new.taken_at and new.taken_at + make_interval(mins => new.window_minutes)))
+        """,
+    ),
   ]
 }

@@ -65,6 +65,18 @@ fn can_accept(id: Int, test_after_id: Int) -> Bool {
   )
 }
 
+// `age` is how long after the reading it's failed.
+fn can_fail(id: Int, reason: Str, age: Duration = 5m + 1us) -> Bool {
+  not breaks(
+    "failure_has_a_true_reason",
+    """
+      update reading
+      set status = 'failed', reason = {reason}, decided_at = {time_of(id) + age}, fails_at = null
+      where id = {id}
+      """,
+  )
+}
+
 // None of these counts as the test on its side of a reading.
 const bad_sides: List<Side> = [
   Side { passed: false },
@@ -110,6 +122,45 @@ test "the database refuses to let one test stand for both, even at the reading's
     for only in [-1, 1] {
       id = tied.insert(names: only)
       expect not can_accept(id, id + only)
+    }
+  })
+}
+
+test "the database refuses to fail a dead reading that has both tests, for any reason" {
+  with_two_meters(() => {
+    for bracket in [
+      Bracket { before: Side { gap: 5m }, volts: 3, after: Side { gap: 5m } },
+      Bracket { before: Side { gap: 0s }, volts: -3, after: Side { gap: 0s } },
+    ] {
+      id = bracket.insert()
+      for reason in ["voltage_present", "no_test_before", "no_test_after", "another"] {
+        expect not can_fail(id, reason)
+      }
+    }
+  })
+}
+
+test "the database fails a reading for the test that it lacks, once its window has closed" {
+  with_two_meters(() => {
+    var lacking: List<Side?> = [none]
+    for side in bad_sides { lacking.push(side) }
+    for side in lacking {
+      for (bracket, reason, other) in [
+        (Bracket { before: side, after: Side { gap: 0s } }, "no_test_before", "no_test_after"),
+        (Bracket { before: Side { gap: 0s }, after: side }, "no_test_after", "no_test_before"),
+      ] {
+        id = bracket.insert()
+        expect not can_fail(id, other) and not can_fail(id, reason, age: 5m)
+        expect can_fail(id, reason)
+      }
+    }
+  })
+}
+
+test "the database fails a live reading at once" {
+  with_two_meters(() => {
+    for bracket in [Bracket { volts: 3.001 }, Bracket { volts: -3.001 }] {
+      expect can_fail(bracket.insert(), "voltage_present", age: 0s)
     }
   })
 }
