@@ -6,7 +6,7 @@ import sql
 import server/db { Schema }
 import server/scenarios {
   Reply, TestClient, anonymous, as_user, becomes_true, checkpoint, last_as_reply,
-  mail_relay_address,
+  mail_relay_address, wait,
 }
 import server/test_db
 import ./database
@@ -131,4 +131,23 @@ pub fn breaks(rule: Str, statement: sql.Statement) -> Bool {
   }
 
   false
+}
+
+// Holds the locks that this query takes until `meanwhile` returns. That stalls a request at a
+// chosen statement, as a busy database could.
+pub fn while_locked(query: sql.Statement<Int>, meanwhile: fn()) {
+  var connection = test_db.of_scene()
+  connection.idle_transaction_timeout = none
+  with db.Pool = db.new_pool(), db.Db = connection {
+    db.transaction_no_retry(tx => {
+      expect not tx.all<Int>(query).is_empty()
+      meanwhile()
+    })
+  }
+}
+
+// Runs `f` a moment from now, once the task beside it has taken its locks.
+pub fn shortly<T>(f: fn() -> T) -> T {
+  wait(100ms)
+  f()
 }

@@ -1,7 +1,13 @@
-import server/scenarios { becomes_true, consistently, kill, move_clock, start, wait }
-import ./scenes { breaks, new_rig, signed_in, with_server }
+import tasks
+import time
+import server/scenarios { becomes_true, checkpoint, consistently, kill, move_clock, start, wait }
+import ./scenes { breaks, new_rig, shortly, signed_in, while_locked, with_server }
 
 with scenarios
+
+fn time_at(reply: scenarios.Reply, path: Str) -> Moment {
+  time.parse(reply.text_at(path)) else panic("{path} isn't a time")
+}
 
 test "without a second test, a reading fails as its window closes, and stays failed" {
   with_server(() => {
@@ -48,6 +54,52 @@ test "a test that's late doesn't count, even if it gets there before the job doe
     shown = rig.meter.get("{rig.site}/readings/{id}")
     expect shown.text_at("reason") == "no_test_after"
     expect shown.text_at("decided_at") == late.text_at("taken_at")
+  })
+}
+
+test "a test that's timed inside the window counts, though it's saved after the window closes" {
+  with_server(() => {
+    rig = new_rig(signed_in("admin"), "depot")
+    _ = rig.pass()
+    id = rig.read_dead()
+    since = checkpoint()
+    move_clock(5m - 1s)
+
+    // The test's insert has to wait for its source, which gives the job two seconds to go first.
+    (_, second) = tasks.all(
+      () => while_locked("select id from source for update", () => wait(3s)),
+      () => shortly(() => rig.test_at("230")),
+    )
+    expect second.status() == 201
+    expect consistently(3s, () => rig.outcome(id) == "accepted")
+    expect rig.meter.get("{rig.site}/readings/{id}").int_at("test_after_id") == second.int_at("id")
+    expect since.outgoing_calls("MAIL").is_empty()
+  })
+}
+
+test "a test that waits while the job fails a reading isn't logged as inside its window" {
+  with_server(() => {
+    rig = new_rig(signed_in("admin"), "depot")
+    _ = rig.pass()
+    ids = [rig.read_dead(), rig.read_dead()]
+    since = checkpoint()
+    move_clock(5m - 1s)
+
+    // The test arrives in time, but has to wait for one reading while the job fails the other.
+    (_, second) = tasks.all(
+      () => while_locked("select id from reading where id = {ids[0]} for update", () => {
+        expect becomes_true(4s, () => rig.outcome(ids[1]) == "no_test_after")
+      }),
+      () => shortly(() => rig.test_at("230")),
+    )
+    for id in ids {
+      shown = rig.meter.get("{rig.site}/readings/{id}")
+      expect time_at(second, "taken_at") > time_at(shown, "closes_at")
+      expect shown.text_at("reason") == "no_test_after"
+    }
+
+    wait(5s)
+    expect since.outgoing_calls("MAIL").size == 2
   })
 }
 
