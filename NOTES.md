@@ -32,6 +32,7 @@
 5. The site's supervisor is told of every reading that fails.
 6. A key or a manager of one site can never post or read another site's records.
 7. Nothing in the log is lost, recorded twice, or rewritten.
+8. Every test that a downloaded reading names is in the same file.
 
 ## Other rules
 - Both edges of a window count, and so do both edges of a tolerance.
@@ -52,5 +53,6 @@
 - A supervisor is an address, and needs no account. Their mail is tried until the relay takes it,
   every 15 minutes if the relay refuses it, and goes to the address that the site has at that try.
   After a crash it can arrive twice.
-- A download has every entry that was saved before it began. It may leave out later ones.
+- A download has every entry that was saved before it began. It ends at the last of those, so a
+  reading that's accepted during a download can still be provisional in that file.
 - Entries are numbered across all sites, so one site's log has gaps in its ids.

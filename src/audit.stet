@@ -5,6 +5,8 @@ import sql { Row }
 import tasks
 import server/db
 import server/http
+import server/owned { Tenant }
+import server/row
 import server/sheets
 import server/verbs { Verbs }
 import ./access { Manager }
@@ -15,7 +17,7 @@ pub fn add_routes(edit router: http.Router<Text>) {
   router.stream("GET /sites/:site/log.csv", (manager: Manager, edit out: http.Stream) => {
     out.send_with(
       http.bytes(200, sheets.content_type, []).as_attachment("verification-log.csv"),
-      to => { write_log(manager, text => to.add(text)) },
+      to => { write_log(manager.site, text => to.add(text)) },
     )
   })
 }
@@ -42,18 +44,34 @@ data Line is Row, csv.Csv {
   supervisor_email: Text?,
 }
 
+// Returns the line for a file that ends at this entry. A reading that a later test has accepted is
+// shown as it was before that test.
+fn Line.as_of(take self, end_id: Int) -> Line {
+  // No reading names a second test that's past the end of the file, and no other line changes.
+  claim if result.test_after_id is some(id) { id <= end_id }
+  claim if (@test_after_id else end_id) <= end_id { result == self }
+
+  if (@test_after_id else end_id) <= end_id { return self }
+  Line { ..self, result: "provisional", test_after_id: none, decided_at: none }
+}
+
 const batch_size = 500
 
 // A log only grows, so it's never all in memory. Each batch is a query of its own, so that a slow
 // client holds no connection to the database.
-fn write_log(manager: Manager, add: fn(Str) fails error.Error) {
+//
+// Different meters' entries can be committed out of order, so a batch may pass over a test that's
+// still being saved. Any reading that names that test as its first is taken later still. So the
+// file ends where the log did when the download began, which leaves such a reading out too.
+fn write_log(site: Tenant, add: fn(Str) fails error.Error) {
+  end_id = tasks.limit_waits(30s, () => last_entry_id(site))
   var sheet = csv.Writer.for_people(','), last_id = 0
   sheet.write_header<Line>()
   add("\u{feff}")  // Without this mark, Excel garbles letters outside ASCII.
   loop {
-    batch = tasks.limit_waits(30s, () => lines_after(manager, last_id))
+    batch = tasks.limit_waits(30s, () => lines_between(site, last_id, end_id))
     for line in batch {
-      sheet.write_record(line) catch e { panic("every Line can be written: {e}") }
+      sheet.write_record(line.as_of(end_id)) catch e { panic("every Line can be written: {e}") }
       last_id = line.id
     }
 
@@ -62,8 +80,15 @@ fn write_log(manager: Manager, add: fn(Str) fails error.Error) {
   }
 }
 
-fn lines_after(manager: Manager, last_id: Int) -> List<Line> {
-  site = manager.site
+// Returns 0 if the site's log is empty.
+fn last_entry_id(site: Tenant) -> Int {
+  row.required(db.one<Int>("""
+    select greatest(0, (select max(id) from {access.tests_at(site)}),
+      (select max(id) from {access.readings_at(site)}))
+    """))
+}
+
+fn lines_between(site: Tenant, last_id: Int, end_id: Int) -> List<Line> {
   db.all<Line>("""
     select entry.*, meter.name as meter
     from (
@@ -74,12 +99,14 @@ fn lines_after(manager: Manager, last_id: Int) -> List<Line> {
         null as test_before_id, null as test_after_id, null as reason, null as decided_at,
         null as supervisor_told_at, null as supervisor_email
       from {access.tests_at(site)} join {access.sources_at(site)} on source.id = source_id
-      where proving_test.id > {last_id} order by proving_test.id limit {batch_size})
+      where proving_test.id > {last_id} and proving_test.id <= {end_id}
+      order by proving_test.id limit {batch_size})
       union all
       (select id, taken_at, 'reading', meter_id, measured_volts, status, null, null, null,
         conductor, max_dead_volts, window_minutes, test_before_id, test_after_id, reason, decided_at,
         told_at, told_email
-      from {access.readings_at(site)} where id > {last_id} order by id limit {batch_size})
+      from {access.readings_at(site)}
+      where id > {last_id} and id <= {end_id} order by id limit {batch_size})
     ) entry
     join {access.meters_at(site)} on meter.id = entry.meter_id
     order by entry.id limit {batch_size}

@@ -1,21 +1,21 @@
-import server/scenarios { TestClient, becomes_true, move_clock }
+import server/scenarios { becomes_true, move_clock, wait }
+import server/tables { Admits }
 import server/test_db
-import ./scenes { new_rig, signed_in, with_server }
+import ./scenes {
+  Rig, columns_of, download, new_rig, shortly, signed_in, while_locked, with_server,
+}
 
 with scenarios
 
-// Returns these columns of the site's log, with a line of text for each row.
-fn download(manager: TestClient, site: Str, columns: [Str]) -> List<Text> {
-  reply = manager.get("{site}/log.csv")
-  expect reply.status() == 200
-  var reader = csv.named_reader(reply.body, ','), lines = List<Text>()
-  while reader.next() {
-    lines.push(
-      columns.map(name => copy (reader.get(name) else panic("no column {name}"))).join("|")
-    )
+// Pads the log with tests by the meter that took its first entry, which has to be a test.
+fn add_failed_tests(count: Int) {
+  with db.Pool = db.new_pool(), db.Db = test_db.of_scene() {
+    _ = db.must_change("""
+      insert into proving_test (id, site_id, meter_id, taken_at, source_id, measured_volts, passed)
+      select nextval('entry_id'), site_id, meter_id, taken_at, source_id, 0, false
+      from proving_test, generate_series(1, {count}::int) where id = 1
+      """)
   }
-
-  lines
 }
 
 test "the log has a site's tests and readings in order, and no other site's" {
@@ -76,15 +76,76 @@ test "a log of several batches has each entry once" {
     admin = signed_in("admin")
     rig = new_rig(admin, "depot")
     _ = (rig.pass(), rig.read_dead())
-    with db.Pool = db.new_pool(), db.Db = test_db.of_scene() {
-      _ = db.must_change("""
-        insert into proving_test (id, site_id, meter_id, taken_at, source_id, measured_volts, passed)
-        select nextval('entry_id'), site_id, meter_id, taken_at, source_id, 0, false
-        from proving_test, generate_series(1, 997)
-        """)
-    }
-
+    add_failed_tests(997)
     expect rig.read_dead() == 1000
     expect download(admin, rig.site, ["id"]) == List.filled_by(1000, i => "{i + 1}")
+  })
+}
+
+const naming: List<Str> = ["id", "result", "test_before_id", "test_after_id"]
+
+data Seat is Row { role: Text }
+
+// Downloads the log, and runs `meanwhile` between its first two batches.
+fn download_around(rig: Rig, meanwhile: fn()) -> Text {
+  var file = "", has_paused = false
+  with db.Pool = db.new_pool(), db.Db = test_db.of_scene() {
+    admin = test_db.owner(scenes.id_of("admin"))
+    (site, _) = tables.Seats<Seat>.admit(admin, rig.site.trim_prefix("/sites/"))
+    write_log(site, text => {
+      file.add(text)
+      if file.lines().size > batch_size and not has_paused {
+        has_paused = true
+        meanwhile()
+      }
+    })
+  }
+
+  expect has_paused
+  file
+}
+
+test "a download never names a first test that was still being saved as its batch was read" {
+  with_server(() => {
+    admin = signed_in("admin")
+    rig = new_rig(admin, "depot")
+    slow = Rig { ..rig, meter: scenes.new_key(admin, scenes.new_meter(admin, rig.site, "M-2")) }
+    _ = rig.pass()
+    add_failed_tests(498)
+
+    // Test 500 waits for its source, so the first batch goes from 499 to 501.
+    (_, stalled, file) = tasks.all(
+      () => while_locked("select id from source for update", () => wait(1s)),
+      () => shortly(() => slow.pass()),
+      () => {
+        wait(200ms)
+        expect rig.read_dead() == 501
+        download_around(rig, () => {
+          wait(1s)
+          expect (slow.read_dead(), slow.pass()) == (502, 503)
+        })
+      },
+    )
+    expect stalled == 500
+    expect columns_of(file, naming)[498..] == ["499|failed||", "501|provisional|1|"]
+    expect download(admin, rig.site, naming)[499..]
+      == ["500|passed||", "501|provisional|1|", "502|accepted|500|503", "503|passed||"]
+  })
+}
+
+test "a reading that's accepted during a download is still provisional in that file" {
+  with_server(() => {
+    admin = signed_in("admin")
+    rig = new_rig(admin, "depot")
+    _ = rig.pass()
+    add_failed_tests(499)
+    expect (rig.read_dead(), rig.pass()) == (501, 502)
+    was_accepted = admin.get("{rig.site}/log.csv").body
+    expect columns_of(was_accepted, naming)[500..] == ["501|accepted|1|502", "502|passed||"]
+
+    expect rig.read_dead() == 503
+    at_start = admin.get("{rig.site}/log.csv").body
+    expect download_around(rig, () => expect rig.pass() == 504) == at_start
+    expect download(admin, rig.site, naming)[502..] == ["503|accepted|502|504", "504|passed||"]
   })
 }

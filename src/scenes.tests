@@ -1,6 +1,7 @@
 // What the other tests share. A scene runs the real server beside an empty database, on a simulated
 // network and clock.
 import codec
+import csv
 import json
 import sql
 import server/db { Schema }
@@ -118,6 +119,24 @@ pub fn Rig.read_dead(self) -> Int { @read("0.2").int_at("id") }
 pub fn Rig.outcome(self, id: Int) -> Text {
   shown = @meter.get("{@site}/readings/{id}")
   shown.text_at(if shown.text_at("status") == "failed" { "reason" } else { "status" })
+}
+
+// Returns these columns of a CSV file, with a line of text for each row.
+pub fn columns_of(file: Str, columns: [Str]) -> List<Text> {
+  var reader = csv.named_reader(file, ','), lines = List<Text>()
+  while reader.next() {
+    lines.push(
+      columns.map(name => copy (reader.get(name) else panic("no column {name}"))).join("|")
+    )
+  }
+
+  lines
+}
+
+pub fn download(manager: TestClient, site: Str, columns: [Str]) -> List<Text> {
+  reply = manager.get("{site}/log.csv")
+  expect reply.status() == 200
+  columns_of(reply.body, columns)
 }
 
 // Sends a statement straight to the database, as a faulty route or another program could, and

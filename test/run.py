@@ -13,11 +13,13 @@ import threading
 import time
 import uuid
 from concurrent.futures import ThreadPoolExecutor
+from copy import copy as clone
 
 FIRST_PORT = int(os.environ["PORT"])
 PORTS, RELAY_PORT = [FIRST_PORT, FIRST_PORT + 1], FIRST_PORT + 2
 PASSWORD = "a long password for tests"
 BACKLOG = 2000
+BATCH = 500  # The server reads a log in batches of this many entries.
 mails = []
 
 
@@ -80,9 +82,17 @@ class Rig:
         self.site = "/sites/" + call(manager, "POST", "/sites", settings)["id"]
         source = {"name": name, "nominal_volts": 230, "tolerance_volts": 23}
         self.source_id = call(manager, "POST", f"{self.site}/sources", source)["id"]
-        meter_id = call(manager, "POST", f"{self.site}/meters", {"name": name})["id"]
+        self.key = self.new_key(name)
+
+    def new_key(self, name):
+        meter_id = call(self.manager, "POST", f"{self.site}/meters", {"name": name})["id"]
         key_path = f"{self.site}/meters/{meter_id}/key"
-        self.key = call(manager, "POST", key_path, {"password": PASSWORD})["key"]
+        return call(self.manager, "POST", key_path, {"password": PASSWORD})["key"]
+
+    def with_new_meter(self, name):
+        other = clone(self)
+        other.key = self.new_key(name)
+        return other
 
     def prove(self, **how):
         test = {"source_id": self.source_id, "measured_volts": 231.5}
@@ -122,6 +132,31 @@ def one_test_accepts_a_backlog(rig, pool):
     assert [line["result"] for line in rig.log()] == ["passed"] + ["accepted"] * BACKLOG + ["passed"]
 
 
+def downloads_hold_together_while_meters_post(first, pool):
+    def bracket_readings(rig):
+        for i in range(300):
+            rig.prove(copy=i)
+            rig.read(copy=i + 1)
+
+    rigs = [first] + [first.with_new_meter(f"M-{n}") for n in range(3)]
+    posting = [pool.submit(bracket_readings, rig) for rig in rigs]
+    logs = []
+    while not all(meter.done() for meter in posting):
+        logs.append([(line["id"], line["test_before_id"], line["test_after_id"]) for line in first.log()])
+    for meter in posting:
+        meter.result()
+
+    final = first.log()
+    assert len(final) == 2400 and any(BATCH < len(log) < len(final) for log in logs)
+    for log in logs:
+        ids = {entry[0] for entry in log}
+        assert len(ids) == len(log)
+        assert not {named for entry in log for named in entry[1:] if named} - ids
+        for meter in {line["meter"] for line in final}:
+            is_there = [line["id"] in ids for line in final if line["meter"] == meter]
+            assert is_there == sorted(is_there, reverse=True), f"{meter}'s entries have a hole"
+
+
 def the_largest_reading_is_mailed_once(rig):
     longest = "\U0001f50c" * 200
     assert rig.read(-2_000_000, longest)["reason"] == "voltage_present"
@@ -142,6 +177,7 @@ try:
         each_reading_gets_the_tests_beside_it(Rig(admin, "race"), pool)
         twins_are_recorded_once(Rig(admin, "twins"), pool)
         one_test_accepts_a_backlog(Rig(admin, "backlog"), pool)
+        downloads_hold_together_while_meters_post(Rig(admin, "audit"), pool)
     the_largest_reading_is_mailed_once(Rig(admin, "\u00e9" * 200))
 finally:
     for server in servers:
