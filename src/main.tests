@@ -1,61 +1,196 @@
 // The whole service against a plain model of the spec, and under faults.
-import server/scenarios { becomes_true, checkpoint, move_clock, wait }
+import json
+import random
+import server/scenarios { TestClient, becomes_true, checkpoint, move_clock, wait }
 import server/test_db
-import ./scenes { Rig, new_rig, signed_in, with_server }
+import ./scenes { Rig, download, new_key, new_meter, new_rig, new_site, signed_in, with_server }
+import ./values { Volts }
 
 with scenarios
 
-type Action = pass | fail_test | read_dead | read_live
-type Which = Int where 0 <= it <= 1
+table Site | max_dead: Volts | first_window: Int {
+  depot    | 3               | 5
+  yard     | 0.5             | 2
+}
 
-// A gap is a whole number of these. No number of them comes near the five-minute window's edge,
-// which verdict.tests covers, so the time that a request takes can't change an outcome.
+table Meter | site: Site {
+  amber     | :depot
+  blue      | :depot
+  green     | :yard
+}
+
+// Each site has both. A test fails by showing the other source's voltage.
+table Source | nominal: Volts | wrong: Volts {
+  socket     | 230            | 48
+  battery    | 48             | 230
+}
+
+// The middle one is dead at the depot, and live at the yard.
+table Shown | volts: Volts {
+  low       | 0.2
+  faint     | -2
+  mains     | 230
+}
+
+table Window | minutes: Int {
+  short      | 2
+  long       | 5
+}
+
+type Action = pass(Source) | fail_test(Source) | take_reading(Shown) | set_window(Window)
+
+// A gap is a whole number of these. No number of them comes near either window's edge, which
+// verdict.tests covers, so the time that a request takes can't change an outcome.
 const tick = 90s
 type Ticks = Int where 0 <= it <= 4
 
-data Step { meter: Which, action: Action, gap: Ticks }
+data Step { meter: Meter, action: Action, gap: Ticks }
 type Steps = List<Step> where it.size <= 10
 
-// What the spec says becomes of the reading at this position, once every window has closed.
-fn modeled(steps: [Step], at: Int) -> Text {
-  if steps[at].action is :read_live { return "voltage_present" }
-  var has_before = false, has_after = false
-  for other_at, other in steps {
-    if other.action is not :pass or other.meter != steps[at].meter { continue }
-    between = steps[min(at, other_at) + 1..max(at, other_at) + 1]
-    if tick * between.sum(step => step.gap) > 5m { continue }
-    if other_at < at { has_before = true } else { has_after = true }
+// ## The model
+
+// What the spec says of a reading. Its tests are given by their positions in the steps.
+data Modeled { outcome: Text, window: Int, before: Int?, after: Int? = none }
+
+// `idle` is how long it has been since the last step.
+fn modeled(steps: [Step], at: Int, shown: Shown, idle: Duration) -> Modeled {
+  meter = steps[at].meter
+  var window = meter.site.first_window, before: Int? = none, after: Int? = none
+  for step in steps[..at] {
+    if step.action is :set_window(new) and step.meter.site == meter.site { window = new.minutes }
   }
 
-  if not has_before { "no_test_before" } else if has_after { "accepted" } else { "no_test_after" }
+  for other_at, other in steps {
+    if other.action is not :pass(_) or other.meter != meter { continue }
+    between = steps[min(at, other_at) + 1..max(at, other_at) + 1]
+    if tick * between.sum(step => step.gap) > 1m * window { continue }
+    if other_at < at { before = other_at } else if after is none { after = other_at }
+  }
+
+  if shown.volts > meter.site.max_dead or -shown.volts > meter.site.max_dead {
+    return Modeled { outcome: "voltage_present", window, before }
+  }
+
+  if before is not none and after is not none {
+    return Modeled { outcome: "accepted", window, before, after }
+  }
+
+  is_open = tick * steps[at + 1..].sum(step => step.gap) + idle < 1m * window
+  missing = if before is none { "no_test_before" } else { "no_test_after" }
+  Modeled { outcome: if is_open { "provisional" } else { missing }, window, before }
+}
+
+fn Modeled.has_failed(self) -> Bool { @outcome != "accepted" and @outcome != "provisional" }
+
+const columns: List<Str> = [
+  "id", "meter", "measured_volts", "result", "source", "max_dead_volts", "window_minutes",
+  "test_before_id", "test_after_id", "reason", "supervisor_email",
+]
+
+// Returns those columns of the site's log. `ids` has the id that each step's entry was given.
+fn modeled_log(steps: [Step], ids: [Text], site: Site, idle: Duration) -> List<Text> {
+  var lines = List<Text>()
+  for at, step in steps {
+    if step.meter.site != site { continue }
+    rest = match step.action {
+      :set_window(_) => continue
+      :pass(source) => "{source.nominal}|passed|{source.name}||||||"
+      :fail_test(source) => "{source.wrong}|failed|{source.name}||||||"
+      :take_reading(shown) => {
+        reading = modeled(steps, at, shown, idle)
+        named = "{id_at(ids, reading.before, "")}|{id_at(ids, reading.after, "")}"
+        facts = "{site.max_dead}|{reading.window}|{named}"
+        if reading.has_failed() {
+          "{shown.volts}|failed||{facts}|{reading.outcome}|{site.name}.supervisor@example.com"
+        } else {
+          "{shown.volts}|{reading.outcome}||{facts}||"
+        }
+      }
+    }
+
+    lines.push("{ids[at]}|{step.meter.name}|{rest}")
+  }
+
+  lines
+}
+
+fn id_at(ids: [Text], position: Int?, otherwise: Str) -> Text {
+  if position is some(at) { ids[at] } else { otherwise }
+}
+
+// ## The server
+
+// Returns a rig for each meter on each source.
+fn set_up(admin: TestClient) -> Map<(Meter, Source), Rig> {
+  var rigs = Map<(Meter, Source), Rig>()
+  for site in Site.all {
+    path = new_site(admin, site.name, site.max_dead)
+    set_window(admin, path, site.first_window)
+    source_ids = Source.all.map(source => {
+      body = json.object().put("name", source.name).put("nominal_volts", source.nominal)
+      admin.post("{path}/sources", body.put("tolerance_volts", 5).finish()).int_at("id")
+    })
+
+    for meter in Meter.all.filter(meter => meter.site == site) {
+      key = new_key(admin, new_meter(admin, path, meter.name))
+      for source in Source.all {
+        rigs[(meter, source)] = Rig { site: path, source_id: source_ids[Int(source)], meter: key }
+      }
+    }
+  }
+
+  rigs
+}
+
+fn set_window(admin: TestClient, site: Str, minutes: Int) {
+  expect admin.patch(site, json.object().put("window_minutes", minutes).finish()).status() == 200
 }
 
 fn check_against_model(steps: [Step]) {
   with_server(() => {
     admin = signed_in("admin")
-    first = new_rig(admin, "depot")
-    rigs = [
-      Rig { ..first, meter: scenes.new_key(admin, scenes.new_meter(admin, first.site, "M-2")) },
-      first,
-    ]
+    rigs = set_up(admin)
     since = checkpoint()
-    var posted = List<(Int, Int)>()
-    for at, step in steps {
+    ids = steps.map(step => {
       move_clock(tick * step.gap)
-      rig = rigs[step.meter]
+      rig = rigs[(step.meter, :socket)]
       match step.action {
-        :pass => _ = rig.pass()
-        :fail_test => expect rig.test_at("0").status() == 201
-        :read_dead => posted.push((at, rig.read_dead()))
-        :read_live => posted.push((at, rig.read("230").int_at("id")))
+        :pass(source) => rigs[(step.meter, source)].test_at("{source.nominal}").json_at("id")
+        :fail_test(source) => rigs[(step.meter, source)].test_at("{source.wrong}").json_at("id")
+        :take_reading(shown) => rig.read("{shown.volts}").json_at("id")
+        :set_window(window) => {
+          set_window(admin, rig.site, window.minutes)
+          ""
+        }
+      }
+    })
+
+    // Compare them while the last windows are open, and again once they've closed.
+    for idle in [0s, 5m] {
+      move_clock(idle)
+      wait(5s)
+      var failures = 0
+      for at, step in steps {
+        :take_reading(shown) = step.action else continue
+        (rig, reading) = (rigs[(step.meter, :socket)], modeled(steps, at, shown, idle))
+        reply = rig.meter.get("{rig.site}/readings/{ids[at]}")
+        expect reply.text_at(if reading.has_failed() { "reason" } else { "status" })
+          == reading.outcome
+        expect reply.json_at("test_before_id") == id_at(ids, reading.before, "null")
+        expect reply.json_at("test_after_id") == id_at(ids, reading.after, "null")
+        if reading.has_failed() {
+          failures += 1
+          mails = since.outgoing_calls("MAIL {step.meter.site.name}.supervisor@example.com")
+          expect mails.any(mail => mail.body.words().last() == ids[at])
+        }
+      }
+
+      expect since.outgoing_calls("MAIL").size == failures
+      for meter in [Meter.amber, :green] {
+        expect download(admin, rigs[(meter, :socket)].site, columns)
+          == modeled_log(steps, ids, meter.site, idle)
       }
     }
-
-    move_clock(5m)
-    wait(5s)
-    for (at, id) in posted { expect rigs[0].outcome(id) == modeled(steps, at) }
-    failures = posted.count(((at, _)) => modeled(steps, at) != "accepted")
-    expect since.outgoing_calls("MAIL depot.supervisor@example.com").size == failures
   })
 }
 
@@ -64,21 +199,63 @@ test "each reading ends as the spec says" (steps: Steps) {
   check_against_model(steps)
 }
 
-// Generated steps seldom get a reading accepted.
+// Evenly drawn steps seldom get a reading accepted. These are mostly passes and readings, and
+// close together.
+fn busy_shift(seed: u64) -> List<Step> {
+  var rng = random.new(seed)
+  List.filled_by(50, _ => {
+    source = Source.all[rng.below(2)]
+    Step {
+      meter: Meter.all[rng.below(3)],
+      action: match rng.below(12) {
+        0..=4 => :pass(source)
+        5 => :fail_test(source)
+        6..=8 => :take_reading(:low)
+        9..=10 => :take_reading(Shown.all[1 + rng.below(2)])
+        else => :set_window(Window.all[rng.below(2)])
+      },
+      gap: if rng.below(6) == 0 { 1 + rng.below(2) } else { 0 },
+    }
+  })
+}
+
+test "each reading of a busy shift ends as the spec says" (seed: u64) {
+  set_time_limit(10m)
+  check_against_model(busy_shift(seed))
+}
+
+test "busy shifts reach every outcome, and get many readings accepted" {
+  var outcomes = Map<Text, Int>()
+  for seed in 0..20 {
+    steps = busy_shift(u64(seed))
+    for at, step in steps {
+      if step.action is :take_reading(shown) {
+        outcomes.increment(modeled(steps, at, shown, 0s).outcome)
+      }
+    }
+  }
+
+  expect outcomes.size == 5 and outcomes.all((_, count) => count >= 20)
+  expect outcomes["accepted"] >= 100
+}
+
 test "the model and the server agree on each pair of gaps around a reading" {
   set_time_limit(5m)
   var steps = List<Step>()
   for before in [0, 3, 4] {
     for after in [0, 3, 4] {
-      steps.push(Step { meter: 0, action: :pass, gap: 4 })
-      steps.push(Step { meter: 0, action: :read_dead, gap: before })
-      steps.push(Step { meter: 0, action: :pass, gap: after })
+      steps.push(Step { meter: :amber, action: :pass(:socket), gap: 4 })
+      steps.push(Step { meter: :amber, action: :take_reading(:low), gap: before })
+      steps.push(Step { meter: :amber, action: :pass(:battery), gap: after })
     }
   }
 
-  expect modeled(steps, 13) == "accepted" and modeled(steps, 16) == "no_test_after"
+  expect modeled(steps, 13, :low, 5m).outcome == "accepted"
+  expect modeled(steps, 16, :low, 5m).outcome == "no_test_after"
   check_against_model(steps)
 }
+
+// ## Faults
 
 test "whatever fails while a meter posts, its retry is recorded once" {
   set_time_limit(10m)
