@@ -57,7 +57,7 @@ fn add_reading(meter: Meter, edit tx: Tx, new: NewReading) -> Created<ShownReadi
   }
 
   before = find_test_before(edit tx, meter, reading)
-  fails_at = reading.closes_at() + 1us  // A test at the window's last moment still counts.
+  fails_at = reading.fails_at()
   tx.execute("""
     insert into {access.readings_of(meter)} (
       id, meter_id, taken_at, conductor, measured_volts, max_dead_volts, window_minutes, closes_at,
@@ -67,7 +67,8 @@ fn add_reading(meter: Meter, edit tx: Tx, new: NewReading) -> Created<ShownReadi
       {reading.max_dead_volts}, {reading.window_minutes}, {reading.closes_at()},
       {fails_at}, {before?.id})
     """)
-  settling.settle(edit tx, meter.site, settling.Pending { reading, before }, none, entry.taken_at)
+  pending = settling.Pending { reading, before, fails_at }
+  settling.settle(edit tx, meter.site, pending, none, entry.taken_at)
   Created(row.required(tx.find<ShownReading>(access.readings_of(meter), reading.id)))
 }
 

@@ -27,10 +27,10 @@ pub type Verdict = provisional | accepted(test_after_id: Int) | failed(Reason)
 // Judges a reading by the best test that was found on each side of it.
 pub fn judge(reading: Reading, before: Test?, after: Test?, now: Moment) -> Verdict {
   spec is_bracketed = is_proved_before(reading, before) and is_proved_after(reading, after)
-  spec is_closed = now.micros() - reading.taken_at.micros() > window_micros(reading)
 
   claim (result is :accepted(_)) == (is_dead(reading) and is_bracketed)
-  claim (result is :provisional) == (is_dead(reading) and not is_bracketed and not is_closed)
+  claim (result is :provisional)
+    == (is_dead(reading) and not is_bracketed and not is_closed(reading, now))
 
   // The log names the right test, and the supervisor is given a true reason.
   claim if result is :accepted(id) { after is some(second) and second.id == id }
@@ -77,6 +77,15 @@ pub fn Reading.closes_at(self) -> Moment {
   @taken_at + @window()
 }
 
+// When the job is to fail the reading. A test at the window's last moment still counts.
+pub fn Reading.fails_at(self) -> Moment {
+  claim every now: Moment {
+    if is_closed(self, now) { now >= result }
+  }
+
+  @closes_at() + 1us
+}
+
 // ## What must never happen
 
 // Once a reading has failed, no test that's taken from then on can get it accepted.
@@ -101,11 +110,15 @@ pub proof fn one_test_is_never_enough(reading: Reading, only: Test, now: Moment)
 
 spec fn window_micros(reading: Reading) -> Int { reading.window_minutes * 60_000_000 }
 
-spec fn is_dead(reading: Reading) -> Bool {
+pub spec fn is_closed(reading: Reading, now: Moment) -> Bool {
+  now.micros() - reading.taken_at.micros() > window_micros(reading)
+}
+
+pub spec fn is_dead(reading: Reading) -> Bool {
   max(reading.measured_volts.units, -reading.measured_volts.units) <= reading.max_dead_volts.units
 }
 
-spec fn is_proved_before(reading: Reading, found: Test?) -> Bool {
+pub spec fn is_proved_before(reading: Reading, found: Test?) -> Bool {
   found is some(first)
     and first.passed
     and first.meter_id == reading.meter_id
@@ -113,7 +126,7 @@ spec fn is_proved_before(reading: Reading, found: Test?) -> Bool {
     and 0 <= reading.taken_at.micros() - first.taken_at.micros() <= window_micros(reading)
 }
 
-spec fn is_proved_after(reading: Reading, found: Test?) -> Bool {
+pub spec fn is_proved_after(reading: Reading, found: Test?) -> Bool {
   found is some(second)
     and second.passed
     and second.meter_id == reading.meter_id
