@@ -25,6 +25,13 @@ import ./settling
 import ./sites
 import ./sources
 
+// Each of these claims what it hands to `settle`, so a new caller has to be listed and do the same.
+claim never uses settling.settle except [
+  readings.add_reading,
+  proving_tests.add_test,
+  settling.close_window,
+]
+
 fn add_routes(edit router: http.Router<Text>, sender: smtp.Address) {
   accounts.add_routes(edit router)
   sites.add_routes(edit router)

@@ -4,10 +4,9 @@ import json { Json }
 import sql { Row }
 import server/db { Tx }
 import server/http { Created }
-import server/row
 import server/verbs { Verbs }
-import ./access { Meter }
-import ./entries
+import ./access { Meter, Tests }
+import ./entries { Entry }
 import ./settling
 import ./sources { Source }
 import ./values { Volts }
@@ -33,27 +32,77 @@ data ProvingTest is Json, Row {
 }
 
 fn add_test(meter: Meter, edit tx: Tx, new: NewTest) -> Created<ProvingTest> {
-  source = error.found(tx.find<Source>(access.sources_at(meter.site), new.source_id))
+  // The row has what this meter measured, and passes exactly if that's within the tolerance of the
+  // source that it named.
+  claim before db.Tx.insert<Tests, sql.OneOwner, ProvingTest>(_, _, saved) {
+    (saved.meter_id, saved.source_id, saved.measured_volts)
+        == (meter.id, new.source_id, new.measured_volts)
+      and (any entries.next(_) returned entry {
+        (saved.id, saved.taken_at) == (entry.id, entry.taken_at)
+      })
+      and any find_source(_, _, id) returned source {
+        id == new.source_id
+          and saved.passed
+            == voltage.passes(new.measured_volts, source.nominal_volts, source.tolerance_volts)
+      }
+  }
+
+  // The waiting readings are locked before the test is timed. Otherwise the job could fail one for
+  // want of a test that the log then shows inside its window.
+  claim before entries.next(_) {
+    any settling.lock_awaiting_test(_, by) returned _ { by.id == meter.id }
+  }
+
+  // A reading is only judged as it was locked, and by the test that was saved.
+  claim before settling.settle(_, _, pending, after, now) {
+    (any settling.lock_awaiting_test(_, _) returned waiting { waiting.has(pending) })
+      and any db.Tx.insert<Tests, sql.OneOwner, ProvingTest>(_, _, saved) returned _ {
+        after is some(second) and is_saved_as(second, saved) and now == saved.taken_at
+      }
+  }
+
+  // None of them is passed over.
+  claim if succeeds {
+    any settling.lock_awaiting_test(_, _) returned waiting {
+      every pending in waiting { settling.settle(pending: pending) returned _ }
+    }
+  }
+
+  source = find_source(edit tx, meter, new.source_id)
+  passed = voltage.passes(new.measured_volts, source.nominal_volts, source.tolerance_volts)
+
+  waiting = settling.lock_awaiting_test(edit tx, meter)
+  Entry { id, taken_at } = entries.next(edit tx)
+  added = ProvingTest {
+    id,
+    meter_id: meter.id,
+    taken_at,
+    source_id: new.source_id,
+    measured_volts: new.measured_volts,
+    passed,
+  }
+
+  tx.insert(access.tests_of(meter), added)
+  after = verdict.Test { id, meter_id: meter.id, taken_at, passed }
+  for at, pending in waiting {
+    invariant every done in waiting[..at] { settling.settle(pending: done) returned _ }
+
+    settling.settle(edit tx, meter.site, pending, after, taken_at)
+  }
+
+  Created(added)
+}
+
+fn find_source(edit tx: Tx, meter: Meter, id: Int) -> Source {
+  source = error.found(tx.find<Source>(access.sources_at(meter.site), id))
   if source.retired_at is not none {
     fail error.conflict("That source has been retired.", code: "source_retired")
   }
 
-  passed = voltage.passes(new.measured_volts, source.nominal_volts, source.tolerance_volts)
+  source
+}
 
-  // These are locked before the test is timed. Otherwise one could be failed for want of a test
-  // that the log then shows inside its window.
-  waiting = settling.lock_awaiting_test(edit tx, meter)
-  entry = entries.next(edit tx)
-  added = row.required(tx.execute_one<ProvingTest>("""
-    insert into {access.tests_of(meter)} (id, meter_id, taken_at, source_id, measured_volts, passed)
-    values ({entry.id}, {meter.id}, {entry.taken_at}, {source.id}, {new.measured_volts}, {passed})
-    returning *
-    """))
-
-  after = verdict.Test { id: entry.id, meter_id: meter.id, taken_at: entry.taken_at, passed }
-  for pending in waiting {
-    settling.settle(edit tx, meter.site, pending, after, entry.taken_at)
-  }
-
-  Created(added)
+spec fn is_saved_as(judged: verdict.Test, saved: ProvingTest) -> Bool {
+  (judged.id, judged.meter_id, judged.taken_at, judged.passed)
+    == (saved.id, saved.meter_id, saved.taken_at, saved.passed)
 }

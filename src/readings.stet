@@ -44,7 +44,53 @@ data ShownReading is Row {
 
 ShownReading is Json { writes_null = true }
 
+// A reading's row begins as provisional.
+data FirstRow is Row {
+  reading: Reading,
+  conductor: Text,
+  closes_at: Moment,
+  fails_at: Moment,
+  test_before_id: Int?,
+}
+
 fn add_reading(meter: Meter, edit tx: Tx, new: NewReading) -> Created<ShownReading> {
+  // The row has what this meter measured, and its site's own limit and window.
+  claim before db.Tx.insert<Readings, sql.OneOwner, FirstRow>(_, _, saved) {
+    saved.reading.meter_id == meter.id
+      and saved.reading.measured_volts == new.measured_volts
+      and saved.conductor == new.conductor
+      and saved.closes_at == saved.reading.closes_at()
+      and saved.fails_at == saved.reading.fails_at()
+  }
+
+  claim before db.Tx.insert<Readings, sql.OneOwner, FirstRow>(_, _, saved) {
+    any db.Tx.one<Site>(_, _) returned some(site) {
+      saved.reading.max_dead_volts == site.max_dead_volts
+        and saved.reading.window_minutes == site.window_minutes
+    }
+  }
+
+  claim before db.Tx.insert<Readings, sql.OneOwner, FirstRow>(_, _, saved) {
+    any entries.next(_) returned entry {
+      (saved.reading.id, saved.reading.taken_at) == (entry.id, entry.taken_at)
+    }
+  }
+
+  // It's judged as it was saved, and by the stored test that it names.
+  claim before settling.settle(_, _, pending, after, now) {
+    after is none
+      and now == pending.reading.taken_at
+      and (any find_test_before(_, _, asked) returned found {
+        (asked, found) == (pending.reading, pending.before)
+      })
+      and any db.Tx.insert<Readings, sql.OneOwner, FirstRow>(_, _, saved) returned _ {
+        saved.reading == pending.reading and saved.test_before_id == pending.before?.id
+      }
+  }
+
+  // So one that shows a voltage doesn't wait for its window to close.
+  claim if succeeds { settling.settle returned _ }
+
   site = row.required(tx.one<Site>("select * from {access.site_of(meter.site)}"))
   entry = entries.next(edit tx)
   reading = Reading {
@@ -58,15 +104,14 @@ fn add_reading(meter: Meter, edit tx: Tx, new: NewReading) -> Created<ShownReadi
 
   before = find_test_before(edit tx, meter, reading)
   fails_at = reading.fails_at()
-  tx.execute("""
-    insert into {access.readings_of(meter)} (
-      id, meter_id, taken_at, conductor, measured_volts, max_dead_volts, window_minutes, closes_at,
-      fails_at, test_before_id)
-    values (
-      {reading.id}, {meter.id}, {reading.taken_at}, {new.conductor}, {reading.measured_volts},
-      {reading.max_dead_volts}, {reading.window_minutes}, {reading.closes_at()},
-      {fails_at}, {before?.id})
-    """)
+  tx.insert(access.readings_of(meter), FirstRow {
+    reading,
+    conductor: new.conductor,
+    closes_at: reading.closes_at(),
+    fails_at,
+    test_before_id: before?.id,
+  })
+
   pending = settling.Pending { reading, before, fails_at }
   settling.settle(edit tx, meter.site, pending, none, entry.taken_at)
   Created(row.required(tx.find<ShownReading>(access.readings_of(meter), reading.id)))
@@ -74,6 +119,12 @@ fn add_reading(meter: Meter, edit tx: Tx, new: NewReading) -> Created<ShownReadi
 
 // If the meter's latest passing test is too old, so are all of the others.
 fn find_test_before(edit tx: Tx, meter: Meter, reading: Reading) -> Test? {
+  claim if succeeds {
+    any db.Tx.one<Test>(_, _) returned stored {
+      result == if verdict.is_proved_before(reading, stored) { stored } else { none }
+    }
+  }
+
   latest = try tx.one<Test>("""
     select * from {access.tests_of(meter)} where passed and taken_at <= {reading.taken_at}
     order by taken_at desc, id desc limit 1

@@ -17,12 +17,34 @@ pub data Pending { reading: Reading, before: Test?, fails_at: Moment? }
 
 // Returns the readings that the meter's next test could get accepted.
 pub fn lock_awaiting_test(edit tx: Tx, meter: Meter) -> List<Pending> {
+  claim if succeeds {
+    any lock_pending(_, _, _) returned locked { locked == result }
+  }
+
   lock_pending(edit tx, meter.site, access.readings_of(meter).where("test_before_id is not null"))
 }
 
 data Stored is Row { reading: Reading, test_before_id: Int?, fails_at: Moment? }
 
 fn lock_pending(edit tx: Tx, site: Tenant, rows: sql.Writable<Readings>) -> List<Pending> {
+  // Every row that was locked is returned as it's stored, with the stored test that it names.
+  claim if succeeds {
+    any db.Tx.all<Stored>(_, _) returned stored {
+      result.size == stored.size and every at in 0..stored.size {
+        result[at].reading == stored[at].reading
+          and result[at].before?.id == stored[at].test_before_id
+      }
+    }
+  }
+
+  claim if succeeds {
+    any db.Tx.all<Test>(_, _) returned stored {
+      every pending in result {
+        if pending.before is some(first) { stored.has(first) }
+      }
+    }
+  }
+
   locked = tx.all<Stored>(
     "select * from {rows} where status = 'provisional' order by id for no key update"
   )
@@ -103,6 +125,13 @@ pub fn close_windows() { access.reading_deadlines().when_due_as_owner(close_wind
 
 // The second test would have settled the reading as it arrived, so there's none to look for.
 fn close_window(site: Tenant, edit tx: Tx, id: Str) {
+  // A reading is only judged as it was locked, and by the database's clock.
+  claim before settle(_, _, pending, after, now) {
+    after is none
+      and (any lock_pending(_, _, _) returned locked { locked.has(pending) })
+      and any db.Tx.one<Moment>(_, _) returned some(clock) { clock == now }
+  }
+
   due = lock_pending(edit tx, site, access.readings_to_settle(site).where("id = {id}::int8"))
   now = row.required(tx.one<Moment>("select clock_timestamp()"))
   for pending in due { settle(edit tx, site, pending, none, now) }
