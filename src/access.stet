@@ -41,8 +41,9 @@ pub check Manager { pub readonly site: Tenant, pub readonly caller: SignedIn<Tex
 pub Manager is verbs.Caller<Text> {
   checks = ["manager"]
   fn admit(take by: SignedIn<Text>, given: InSite, edit tx: Tx) -> Manager {
-    (site, _) = Managers.admit_in(edit tx, by.owner(), given.site)
-    Manager { site, caller: by }
+    claim if succeeds { is_let_in(result.site, by, given) }
+
+    Manager { site: site_of_manager(edit tx, by, given), caller: by }
   }
 }
 
@@ -57,10 +58,12 @@ pub check Meter { pub readonly site: Tenant, pub readonly id: Int }
 pub Meter is verbs.Caller<Text> {
   checks = ["meter"]
   fn admit(take by: SignedIn<Text>, given: InSite, edit tx: Tx) -> Meter {
+    claim if succeeds { is_let_in(result.site, by, given) }
+
     key_id = api_keys_sql.caller_key_id(by) else fail error.forbidden()
     site = site_of_key(edit tx, key_id, given)
     id = tx.one<Int>(
-      "select id from {Meters.writable(site)} where key_id = {key_id} for no key update"
+      "select id from {writable<Meters>(site)} where key_id = {key_id} for no key update"
     ) else fail key_revoked()
     Meter { site, id }
   }
@@ -73,17 +76,49 @@ pub Viewer is verbs.Caller<Text> {
   checks = ["manager or meter"]
   may_write = false
   fn admit(take by: SignedIn<Text>, given: InSite, edit tx: Tx) -> Viewer {
+    claim if succeeds { is_let_in(result.site, by, given) }
+
     Viewer {
       site: match api_keys_sql.caller_key_id(by) {
         some(key_id) => site_of_key(edit tx, key_id, given)
-        none => Managers.admit_in(edit tx, by.owner(), given.site).0
+        none => site_of_manager(edit tx, by, given)
       },
     }
   }
 }
 
+// Whether this site was found for the caller's own seat or key, and for the site in the path.
+spec fn is_let_in(site: Tenant, by: SignedIn<Text>, given: InSite) -> Bool {
+  (any site_of_manager(_, who, path) returned found {
+    found.id == site.id and who.id == by.id and path.site == given.site
+  })
+    or any site_of_key(_, key_id, _) returned found {
+      found.id == site.id
+        and site.id == given.site
+        and api_keys_sql.caller_key_id(by) is some(own)
+        and own == key_id
+    }
+}
+
+fn site_of_manager(edit tx: Tx, by: SignedIn<Text>, given: InSite) -> Tenant {
+  claim before tables.Admits.admit_in(_, member, site_id, _) {
+    member.id == by.owner().id and site_id == given.site
+  }
+
+  Managers.admit_in(edit tx, by.owner(), given.site).0
+}
+
 // A key's site comes from its meter's row, and never from the path, which only has to agree.
 fn site_of_key(edit tx: Tx, key_id: Str, given: InSite) -> Tenant {
+  claim if succeeds {
+    result.id == given.site
+      and any owned.owner_by_row_in<Meters, auth.TenantMarker, Str>(_, _, _, asked) returned some(
+        found
+      ) {
+        asked == key_id and found.id == result.id
+      }
+  }
+
   site = owned.owner_by_row_in(edit tx, Meters.whole(), "key_id", key_id) else fail key_revoked()
   if site.id != given.site { fail error.not_found() }
   site
@@ -95,10 +130,18 @@ fn key_revoked() -> error.Error { error.new(401, code: "key_revoked") }
 // A Tenant comes only from one of the callers above, or from the row or the job that's being worked
 // on.
 
+fn readable<T: tables.OfTenant of auth.TenantMarker>(site: Tenant) -> sql.Rows<T> {
+  T.readable(site)
+}
+
+fn writable<T: tables.OfTenant of auth.TenantMarker>(site: Tenant) -> sql.Writable<T> {
+  T.writable(site)
+}
+
 data Membership is Row { role: Text }
 pub type Managers = tables.Seats<Membership>
 
-pub fn managers(manager: Manager) -> sql.Writable<Managers> { Managers.writable(manager.site) }
+pub fn managers(manager: Manager) -> sql.Writable<Managers> { writable<Managers>(manager.site) }
 
 pub type Sites {}
 
@@ -112,9 +155,9 @@ pub Sites is row_ids.Table {
   fn column() -> row_ids.Column { Sites.whole().ids_in("id") }
 }
 
-pub fn site_row(manager: Manager) -> sql.Writable<Sites> { Sites.writable(manager.site) }
+pub fn site_row(manager: Manager) -> sql.Writable<Sites> { writable<Sites>(manager.site) }
 
-pub fn site_of(site: Tenant) -> sql.Rows<Sites> { Sites.readable(site) }
+pub fn site_of(site: Tenant) -> sql.Rows<Sites> { readable<Sites>(site) }
 
 pub fn sites_of(caller: SignedIn<Text>) -> sql.Rows<Sites> {
   Sites.readable_in(Managers.tenants_of(caller.owner()))
@@ -133,9 +176,11 @@ pub Sources is row_ids.Table {
   fn column() -> row_ids.Column { Sources.whole().ids_in("id") }
 }
 
-pub fn managed_sources(manager: Manager) -> sql.Writable<Sources> { Sources.writable(manager.site) }
+pub fn managed_sources(manager: Manager) -> sql.Writable<Sources> {
+  writable<Sources>(manager.site)
+}
 
-pub fn sources_at(site: Tenant) -> sql.Rows<Sources> { Sources.readable(site) }
+pub fn sources_at(site: Tenant) -> sql.Rows<Sources> { readable<Sources>(site) }
 
 pub type Meters {}
 
@@ -150,9 +195,9 @@ pub Meters is row_ids.Table {
   fn column() -> row_ids.Column { Meters.whole().ids_in("id") }
 }
 
-pub fn managed_meters(manager: Manager) -> sql.Writable<Meters> { Meters.writable(manager.site) }
+pub fn managed_meters(manager: Manager) -> sql.Writable<Meters> { writable<Meters>(manager.site) }
 
-pub fn meters_at(site: Tenant) -> sql.Rows<Meters> { Meters.readable(site) }
+pub fn meters_at(site: Tenant) -> sql.Rows<Meters> { readable<Meters>(site) }
 
 pub type Tests {}
 
@@ -162,10 +207,10 @@ Tests is tables.OfTenant {
 }
 
 pub fn tests_of(meter: Meter) -> sql.Writable<Tests> {
-  Tests.writable(meter.site).restrict_to("meter_id = {meter.id}")
+  writable<Tests>(meter.site).restrict_to("meter_id = {meter.id}")
 }
 
-pub fn tests_at(site: Tenant) -> sql.Rows<Tests> { Tests.readable(site) }
+pub fn tests_at(site: Tenant) -> sql.Rows<Tests> { readable<Tests>(site) }
 
 pub type Readings {}
 
@@ -180,13 +225,13 @@ pub Readings is row_ids.Table {
   fn column() -> row_ids.Column { Readings.whole().ids_in("id") }
 }
 
-pub fn readings_at(site: Tenant) -> sql.Rows<Readings> { Readings.readable(site) }
+pub fn readings_at(site: Tenant) -> sql.Rows<Readings> { readable<Readings>(site) }
 
 pub fn readings_of(meter: Meter) -> sql.Writable<Readings> {
-  Readings.writable(meter.site).restrict_to("meter_id = {meter.id}")
+  writable<Readings>(meter.site).restrict_to("meter_id = {meter.id}")
 }
 
-pub fn readings_to_settle(site: Tenant) -> sql.Writable<Readings> { Readings.writable(site) }
+pub fn readings_to_settle(site: Tenant) -> sql.Writable<Readings> { writable<Readings>(site) }
 
 pub fn reading_deadlines() -> jobs_sql.Times<Readings, auth.TenantMarker> {
   jobs_sql.times(Readings.whole(), "fails_at", key: "id")

@@ -9,8 +9,10 @@ import server/config
 import server/db { Db }
 import server/http
 import server/mail
+import server/owned
 import server/session
 import server/session_sql
+import server/tables
 import ./access
 import ./accounts
 import ./alerts
@@ -32,7 +34,39 @@ claim never uses settling.settle except [
   settling.close_window,
 ]
 
-fn add_routes(edit router: http.Router<Text>, sender: smtp.Address) {
+// A request can only come by a site through these.
+claim never uses tables.Admits.admit_in except [access.site_of_manager]
+claim never uses owned.owner_by_row_in except [access.site_of_key]
+claim never uses access.site_of_key except [access.Meter.admit, access.Viewer.admit]
+
+// A site's rows can only be had through these, which `add_routes` has a rule about.
+claim never uses tables.OfTenant.readable except [access.readable]
+claim never uses tables.OfTenant.writable except [access.writable]
+claim never uses tables.OfTenant.readable_in except [access.sites_of]
+
+// Whatever route adds to the log, it's for the meter that was let in, and locked, in the same
+// transaction.
+claim before access.tests_of(meter) inside db.change { was_let_in(meter) }
+claim before access.readings_of(meter) inside db.change { was_let_in(meter) }
+
+spec fn was_let_in(meter: access.Meter) -> Bool {
+  any access.Meter.admit(_, _, _) returned admitted {
+    admitted.id == meter.id and admitted.site.id == meter.site.id
+  }
+}
+
+// Whether this request's caller was let into the site, or has just added it.
+spec fn is_callers(site: owned.Tenant) -> Bool {
+  (any access.site_of_manager(_, _, _) returned found { found.id == site.id })
+    or (any access.site_of_key(_, _, _) returned found { found.id == site.id })
+    or any access.new_site(_, _) returned added { added.site.id == site.id }
+}
+
+fn add_routes(edit router: http.Router<Text>) {
+  // No request reads or writes the rows of any site but its caller's.
+  claim before access.readable(site) { is_callers(site) }
+  claim before access.writable(site) { is_callers(site) }
+
   accounts.add_routes(edit router)
   sites.add_routes(edit router)
   managers.add_routes(edit router)
@@ -41,10 +75,14 @@ fn add_routes(edit router: http.Router<Text>, sender: smtp.Address) {
   proving_tests.add_routes(edit router)
   readings.add_routes(edit router)
   audit.add_routes(edit router)
+  router.health("/healthz", () => true)
+}
+
+// These work for no caller, but for the site of the reading that's due or has failed.
+fn add_jobs(edit router: http.Router<Text>, sender: smtp.Address) {
   router.background(() => accounts.mail_codes(sender))
   router.background(settling.close_windows)
   router.background(() => alerts.send_queued(sender))
-  router.health("/healthz", () => true)
 }
 
 fn main() {
@@ -67,14 +105,10 @@ fn main() {
 
   cores.each(config.core_count(port), _ => {
     with Db = opened, session.Sessions = session_sql.in_db(), mail.Transport = mailer.relay() {
-      http.serve(
-        host,
-        port,
-        http_config,
-        access.sign_in,
-        http.json_errors,
-        router => add_routes(edit router, sender),
-      )
+      http.serve(host, port, http_config, access.sign_in, http.json_errors, router => {
+        add_routes(edit router)
+        add_jobs(edit router, sender)
+      })
     }
   })
 }
