@@ -55,4 +55,5 @@
   After a crash it can arrive twice.
 - A download has every entry that was saved before it began. It ends at the last of those, so a
   reading that's accepted during a download can still be provisional in that file.
-- Entries are numbered across all sites, so one site's log has gaps in its ids.
+- Entries, meters and sources are each numbered across all sites. So the gaps in one site's ids show
+  how many the others have added, though not which site did or what they hold.

@@ -1,5 +1,6 @@
 import server/access_test { Customer }
-import server/scenarios
+import server/scenarios { Reply, TestClient }
+import server/two_worlds
 import ./scenes { Rig, new_key, new_manager, new_meter, new_rig, signed_in, with_server }
 
 with scenarios
@@ -40,4 +41,64 @@ test "each route keeps sites apart" {
     // Accounts belong to no site, so a site's managers can let in anyone who gives them their id.
     :shared_input("PUT /sites/:site/managers/:id", "id"),
   ])
+}
+
+// Ann and Bo each manage a site whose meter is at work. `keep_secret` gets her rig, her client and
+// his site's clients.
+fn with_two_sites(keep_secret: fn(Rig, TestClient, [TestClient])) {
+  (ann, bo) = (new_manager("ann"), new_manager("bo"))
+  (rig, other) = (new_rig(ann, "ann"), new_rig(bo, "bo"))
+  _ = (rig.pass(), rig.read_dead(), other.pass(), other.read_dead())
+  keep_secret(rig, ann, [other.meter, bo])
+
+  // two_worlds can't make up these requests itself.
+  _ = other.meter.get("{other.site}/readings?status=failed")
+  for outsider in [other.meter, bo] {
+    for site in [rig.site, other.site] {
+      _ = outsider.delete("{site}/managers/{scenes.id_of("ann")}")
+    }
+  }
+}
+
+fn test_and_read(rig: Rig, on_source: Str, on_conductor: Str) -> Reply {
+  _ = rig.test_at(on_source)
+  rig.read(on_conductor)
+}
+
+test "no reply to another site depends on what a meter measured" {
+  set_time_limit(15m)
+  two_worlds.run(with_server, worlds => with_two_sites((rig, owner, outsiders) => {
+    _ = worlds.secretly_either(
+      owner,
+      outsiders,
+      () => test_and_read(rig, "230", "0"),
+      () => test_and_read(rig, "0", "230"),
+    )
+  }))
+}
+
+test "another site can't tell that a reading exists, except by a gap in its own ids" {
+  set_time_limit(15m)
+  two_worlds.run(
+    with_server,
+    worlds => with_two_sites((rig, owner, outsiders) => {
+      _ = worlds.secretly(owner, outsiders, () => rig.read("230"))
+    }),
+    except: ["POST /sites/:site/proving-tests", "POST /sites/:site/readings"],
+  )
+}
+
+test "meters that happen on the same idempotency key don't get each other's replies" {
+  with_server(() => {
+    admin = signed_in("admin")
+    rig = new_rig(admin, "depot")
+    neighbor = Rig { ..rig, meter: new_key(admin, new_meter(admin, rig.site, "M-2")) }
+    other = new_rig(admin, "yard")
+    for at, poster in [rig, neighbor, other] {
+      reply = poster.read("0", key: "1")
+      expect (reply.int_at("id"), reply.int_at("meter_id")) == (at + 1, at + 1)
+    }
+
+    expect Rig { ..rig, meter: other.meter }.read("0", key: "1").status() == 404
+  })
 }
