@@ -173,10 +173,18 @@ pub Migrations is db.Schema {
           > (select max_dead_volts from site where id = new.site_id)
         """,
     ),
-    db_rules.on_insert(
-      "reading_has_its_sites_limit",
-      "reading",
-      "new.max_dead_volts = (select max_dead_volts from site where id = new.site_id)",
+    // As a step from db_rules, this would have all of a site's meters take turns to commit.
+    db.step("index_site_limit", "create unique index site_limit on site (id, max_dead_volts)"),
+    db.step(
+      "add_reading_limit_key",
+      """
+        alter table reading add constraint reading_has_its_sites_limit
+          foreign key (site_id, max_dead_volts) references site (id, max_dead_volts) not valid
+        """,
+    ),
+    db.step(
+      "validate_reading_limit_key",
+      "alter table reading validate constraint reading_has_its_sites_limit",
     ),
     // A test is only checked against its source as it's added, and the log shows these columns.
     db_rules.on_update(
@@ -194,25 +202,37 @@ pub Migrations is db.Schema {
       "(new.id, new.site_id, new.name) = (old.id, old.site_id, old.name)",
     ),
     db_rules.on_delete("meter_is_never_deleted", "meter", "false"),
-    // This looks at all of the meter's tests, and not just at those that the code found.
-    db_rules.on_update(
+    // This looks at all of the meter's tests, and not just at those that the code found. A step
+    // from db_rules would run for every update, and slow down a test that accepts a backlog.
+    db.step(
       "failure_has_a_true_reason",
-      "reading",
       """
-        old.status = 'failed' or new.status <> 'failed'
-        or (new.reason = 'voltage_present' and abs(new.measured_volts) > new.max_dead_volts)
-        or (new.reason = 'no_test_before'
-          and new.decided_at > new.taken_at + make_interval(mins => new.window_minutes)
-          and not exists (
-            select 1 from proving_test
-            where site_id = new.site_id and meter_id = new.meter_id and passed and id < new.id
-              and taken_at between new.taken_at - make_interval(mins => new.window_minutes) and new.taken_at))
-        or (new.reason = 'no_test_after'
-          and new.decided_at > new.taken_at + make_interval(mins => new.window_minutes)
-          and not exists (
-            select 1 from proving_test
-            where site_id = new.site_id and meter_id = new.meter_id and passed and id > new.id
-              and taken_at between new.taken_at and new.taken_at + make_interval(mins => new.window_minutes)))
+        create function failure_has_a_true_reason() returns trigger language plpgsql as $$
+        declare
+          span interval := make_interval(mins => new.window_minutes);
+          is_closed boolean := new.decided_at > new.taken_at + span;
+        begin
+          if (case new.reason
+            when 'voltage_present' then abs(new.measured_volts) > new.max_dead_volts
+            when 'no_test_before' then is_closed and not exists (
+              select 1 from proving_test
+              where site_id = new.site_id and meter_id = new.meter_id and passed and id < new.id
+                and taken_at between new.taken_at - span and new.taken_at)
+            when 'no_test_after' then is_closed and not exists (
+              select 1 from proving_test
+              where site_id = new.site_id and meter_id = new.meter_id and passed and id > new.id
+                and taken_at between new.taken_at and new.taken_at + span)
+          end) is not true then
+            raise check_violation using
+              message = 'reading ' || new.id || ' breaks failure_has_a_true_reason',
+              constraint = 'failure_has_a_true_reason';
+          end if;
+          return null;
+        end $$;
+        create constraint trigger failure_has_a_true_reason after update on reading
+          deferrable initially deferred
+          for each row when (new.status = 'failed' and old.status <> 'failed')
+          execute function failure_has_a_true_reason()
         """,
     ),
   ]

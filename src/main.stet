@@ -27,6 +27,9 @@ import ./settling
 import ./sites
 import ./sources
 
+// Only `settle` saves a verdict.
+claim never uses settling.save except [settling.settle]
+
 // Each of these claims what it hands to `settle`, so a new caller has to be listed and do the same.
 claim never uses settling.settle except [
   readings.add_reading,

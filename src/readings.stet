@@ -103,17 +103,15 @@ fn add_reading(meter: Meter, edit tx: Tx, new: NewReading) -> Created<ShownReadi
   }
 
   before = find_test_before(edit tx, meter, reading)
-  fails_at = reading.fails_at()
   tx.insert(access.readings_of(meter), FirstRow {
     reading,
     conductor: new.conductor,
     closes_at: reading.closes_at(),
-    fails_at,
+    fails_at: reading.fails_at(),
     test_before_id: before?.id,
   })
 
-  pending = settling.Pending { reading, before, fails_at }
-  settling.settle(edit tx, meter.site, pending, none, entry.taken_at)
+  settling.settle(edit tx, meter.site, settling.Pending { reading, before }, none, entry.taken_at)
   Created(row.required(tx.find<ShownReading>(access.readings_of(meter), reading.id)))
 }
 

@@ -13,7 +13,7 @@ pub Status is Json
 pub Status is Row
 
 // A provisional reading whose row this transaction has locked, and the test before it.
-pub data Pending { reading: Reading, before: Test?, fails_at: Moment? }
+pub data Pending { reading: Reading, before: Test? }
 
 // Returns the readings that the meter's next test could get accepted.
 pub fn lock_awaiting_test(edit tx: Tx, meter: Meter) -> List<Pending> {
@@ -24,7 +24,7 @@ pub fn lock_awaiting_test(edit tx: Tx, meter: Meter) -> List<Pending> {
   lock_pending(edit tx, meter.site, access.readings_of(meter).where("test_before_id is not null"))
 }
 
-data Stored is Row { reading: Reading, test_before_id: Int?, fails_at: Moment? }
+data Stored is Row { reading: Reading, test_before_id: Int? }
 
 fn lock_pending(edit tx: Tx, site: Tenant, rows: sql.Writable<Readings>) -> List<Pending> {
   // Every row that was locked is returned as it's stored, with the stored test that it names.
@@ -54,31 +54,27 @@ fn lock_pending(edit tx: Tx, site: Tenant, rows: sql.Writable<Readings>) -> List
   locked.map(stored => Pending {
     reading: stored.reading,
     before: stored.test_before_id.map(id => tests.get(id) else panic("it has a foreign key")),
-    fails_at: stored.fails_at,
   })
 }
 
-// The columns of a reading that its verdict changes.
-data Standing is Row {
+// What a verdict writes in a reading's row.
+data Decision {
   id: Int,
   status: Status,
   reason: Reason? = none,
   test_after_id: Int? = none,
-  decided_at: Moment? = none,
-  fails_at: Moment? = none,
+  decided_at: Moment,
 }
 
 pub fn settle(edit tx: Tx, site: Tenant, pending: Pending, after: Test?, now: Moment) {
   spec reading = pending.reading
   spec judged = verdict.judge(reading, pending.before, after, now)
 
-  // What's saved is true of this reading and these tests, and only replaces `provisional`.
-  claim before db.Tx.save<Readings, sql.OneOwner, Standing>(_, _, was, saved) {
-    was.id == reading.id and was.status is :provisional and is_true(saved, pending, after, now)
-  }
+  // What's saved is true of this reading and these tests.
+  claim before save(_, at, saved) { at.id == site.id and is_true(saved, pending, after, now) }
 
   // A verdict is never left unsaved.
-  claim if succeeds and judged is not :provisional { db.Tx.save called }
+  claim if succeeds and judged is not :provisional { save called }
 
   // A reading is never marked failed without a mail to the supervisor being queued.
   claim if succeeds and judged is :failed(_) { alerts.queue(reading_id: reading.id) returned _ }
@@ -91,33 +87,39 @@ pub fn settle(edit tx: Tx, site: Tenant, pending: Pending, after: Test?, now: Mo
   id = pending.reading.id
   decided = match verdict.judge(pending.reading, pending.before, after, now) {
     :provisional => return
-    :accepted(test_after_id) => Standing { id, status: :accepted, test_after_id, decided_at: now }
+    :accepted(test_after_id) => Decision { id, status: :accepted, test_after_id, decided_at: now }
     :failed(reason) => {
       alerts.queue(edit tx, site, id)
-      Standing { id, status: :failed, reason, decided_at: now }
+      Decision { id, status: :failed, reason, decided_at: now }
     }
   }
 
-  waiting = Standing { id, status: :provisional, fails_at: pending.fails_at }
-  tx.save(access.readings_to_settle(site), waiting, decided)
+  save(edit tx, site, decided)
+}
+
+// `tx.save` is slower than this over a meter's backlog of readings.
+fn save(edit tx: Tx, site: Tenant, new: Decision) {
+  tx.must_change("""
+    update {access.readings_to_settle(site)}
+    set status = {new.status}, reason = {new.reason}, test_after_id = {new.test_after_id},
+      decided_at = {new.decided_at}, fails_at = null
+    where id = {new.id}
+    """)
 }
 
 // Whether the spec allows this row, given these tests. It doesn't ask `judge`.
-spec fn is_true(saved: Standing, pending: Pending, after: Test?, now: Moment) -> Bool {
+spec fn is_true(saved: Decision, pending: Pending, after: Test?, now: Moment) -> Bool {
   reading = pending.reading
   has_before = verdict.is_proved_before(reading, pending.before)
   has_after = verdict.is_proved_after(reading, after)
-  saved.id == reading.id
-    and saved.decided_at == now
-    and saved.fails_at is none
-    and match (saved.status, saved.reason) {
-      (:accepted, none) =>
-        verdict.is_dead(reading) and has_before and has_after and saved.test_after_id == after?.id
-      (:failed, some(:voltage_present)) => not verdict.is_dead(reading)
-      (:failed, some(:no_test_before)) => verdict.is_closed(reading, now) and not has_before
-      (:failed, some(:no_test_after)) => verdict.is_closed(reading, now) and not has_after
-      else => false
-    }
+  saved.id == reading.id and saved.decided_at == now and match (saved.status, saved.reason) {
+    (:accepted, none) =>
+      verdict.is_dead(reading) and has_before and has_after and saved.test_after_id == after?.id
+    (:failed, some(:voltage_present)) => not verdict.is_dead(reading)
+    (:failed, some(:no_test_before)) => verdict.is_closed(reading, now) and not has_before
+    (:failed, some(:no_test_after)) => verdict.is_closed(reading, now) and not has_after
+    else => false
+  }
 }
 
 // Fails each reading whose window closes without both tests, until the server stops.
