@@ -73,20 +73,63 @@ posts the next, since entries are timed and ordered as they arrive.
 A failed reading's `reason` is `no_test_before`, `no_test_after` or `voltage_present`.
 
 ## What's proved, and what isn't
-**Proved,** of the functions that decide (src/voltage.stet, src/verdict.stet and src/settling.stet):
+A proof can see which values a statement is given and what's done with its rows, but not what the
+statement does. So each one stops at the SQL, where the database's checks and the tests take over.
+
+**Proved, of the functions that decide** (src/voltage.stet and src/verdict.stet):
 - A proving test passes exactly when it's within the tolerance of the nominal voltage. On a source
   that passes the check for new sources, a voltage that counts as dead never passes.
-- A reading is judged accepted exactly when it shows no voltage above the site's limit, and the two
-  tests that were found for it passed, are the same meter's, and lie on either side of it within the
+- A reading is judged accepted exactly when it shows no voltage above its limit, and the two tests
+  that were found for it passed, are the same meter's, and lie on either side of it within the
   window. One test never stands for both.
 - Otherwise it's judged provisional until its window closes, and failed from then on, or at once if
-  it shows a voltage. No test that's taken after a failure can get it judged accepted.
-- The step that saves a failed verdict also queues the supervisor's mail.
+  it shows a voltage. No test that's timed after a failure can get it judged accepted.
 
-**Checked by the database on every write:** a test's result agrees with its source, an accepted
-reading showed no voltage and has both of its tests, a verdict never changes, and no measurement is
-rewritten or deleted.
+**Proved, of what's saved** (src/proving_tests.stet, src/readings.stet and src/settling.stet):
+- A test is saved with the voltage that the meter sent, and as passed exactly if that fits the
+  source that was looked up. A reading is saved with the voltage that was sent, and with the limit
+  and the window of the site that was looked up.
+- A reading is judged as it was saved, by the saved test that it names as its first, and by the test
+  that has just been saved. Each new test is tried on every waiting reading that was found for its
+  meter, and isn't timed until those have been fetched.
+- Every verdict is handed to the one statement that saves verdicts. That's told to accept a reading
+  only if it's dead and has both of those tests. It's told to fail one only if it shows a voltage,
+  or its window has closed and the test that the reason names is missing or doesn't count.
+- The supervisor's mail is queued exactly when a failure is saved.
 
-**Only tested:** finding a reading's tests and saving its verdict, failing it on time, delivering the
-mail, keeping sites apart, recording a retry once, accounts, and the CSV file. The tests include a
-model of the spec, crashes and outages, and two copies of the server racing each other.
+These don't show that a query finds the right rows or locks them, or that no test was overlooked.
+
+**Proved, of keeping sites apart** (src/main.stet and src/access.stet):
+- On every route, a site's settings, managers, sources, meters, tests and readings are only asked
+  for by a site that was found for the caller's own key or membership, or that they've just added.
+  A key is refused unless its site is the one in the path.
+- An entry is only added for the meter that was let in during the same transaction.
+
+That trusts the server library to identify the caller, to find their site, and to add it to each
+statement. It doesn't cover the list in `GET /sites`, the background jobs, or a retry's stored reply.
+
+**Checked by the database,** whichever route, job or other program writes:
+
+| When | What |
+|-|-|
+| A source is added | A voltage that counts as dead at its site is outside its tolerance |
+| A test is added | Its result agrees with its source. That source and its meter are its site's |
+| A reading is added | It's provisional, and has its site's limit. Its meter and its tests are its site's |
+| A reading is accepted | It showed no voltage, and names a passing test of its meter on each side, within the window |
+| A reading is failed | Its reason is true, by all of the meter's tests that are saved by then |
+| A row is changed | No verdict, measurement or site's limit changes. A source can only be retired or put back, and a meter can only change its key |
+| A row is deleted | It isn't a test, a reading, a source or a meter |
+
+**Only tested:**
+- That the queries find a reading's tests and the source that was named, and that a valid request is
+  accepted. A plain model of the spec is compared with each reading, each mail and the downloaded
+  log, over two sites with different limits and changing windows.
+- That the locks hold: a meter's posts take turns, and the job never fails a reading whose second
+  test is logged in time.
+- Failing a reading on time, delivering the mail and recording a retry once, through crashes and
+  outages.
+- That no reply or refusal depends on what another site measured. The gaps in ids do show how many
+  entries other sites have.
+- That a downloaded log has each entry once, and every test that its readings name, even while
+  meters are posting. Only the step that leaves out a second test past the file's end is proved.
+- Accounts, and two copies of the built server racing each other.
