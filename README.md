@@ -95,7 +95,7 @@ statement does. So each one stops at the SQL, where the database's checks and th
 - Every verdict is handed to the one statement that saves verdicts. That's told to accept a reading
   only if it's dead and has both of those tests. It's told to fail one only if it shows a voltage,
   or its window has closed and the test that the reason names is missing or doesn't count.
-- The supervisor's mail is queued exactly when a failure is saved.
+- The step that saves a verdict asks for the supervisor's mail exactly when that's a failure.
 
 These don't show that a query finds the right rows or locks them, or that no test was overlooked.
 
@@ -126,8 +126,8 @@ statement. It doesn't cover the list in `GET /sites`, the background jobs, or a 
   log, over two sites with different limits and changing windows.
 - That the locks hold: a meter's posts take turns, and the job never fails a reading whose second
   test is logged in time.
-- Failing a reading on time, delivering the mail and recording a retry once, through crashes and
-  outages.
+- Failing a reading on time, queueing and delivering the mail, and recording a retry once, through
+  crashes and outages.
 - That no reply or refusal depends on what another site measured. The gaps in ids do show how many
   entries other sites have.
 - That a downloaded log has each entry once, and every test that its readings name, even while

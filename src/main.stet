@@ -39,6 +39,7 @@ claim never uses settling.settle except [
 
 // A request can only come by a site through these.
 claim never uses tables.Admits.admit_in except [access.site_of_manager]
+claim never uses tables.Admits.admit
 claim never uses owned.owner_by_row_in except [access.site_of_key]
 claim never uses access.site_of_key except [access.Meter.admit, access.Viewer.admit]
 
