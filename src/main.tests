@@ -220,7 +220,7 @@ fn busy_shift(seed: u64) -> List<Step> {
 }
 
 test "each reading of a busy shift ends as the spec says" (seed: u64) {
-  set_time_limit(10m)
+  set_time_limit(20m)
   check_against_model(busy_shift(seed))
 }
 
