@@ -117,6 +117,35 @@ test "a first test that's sent again doesn't pass for the second, even with a ne
   })
 }
 
+test "a first test that's sent again doesn't pass for the second, once its key was revoked" {
+  with_server(() => {
+    admin = signed_in("admin")
+    var rig = new_rig(admin, "depot")
+    before = rig.test_at("230", key: "first").int_at("id")
+    id = rig.read_dead()
+    expect admin.delete("{rig.site}/meters/1/key").status() == 204
+    rig.meter = scenes.new_key(admin, "{rig.site}/meters/1")
+    again = rig.test_at("230", key: "first")
+    expect rig.outcome(id) == "provisional"
+    expect again.int_at("id") == before
+  })
+}
+
+test "a first test that's sent again doesn't pass for the second, a day later" {
+  with_server(() => {
+    admin = signed_in("admin")
+    rig = new_rig(admin, "depot")
+    expect admin.patch(rig.site, `{"window_minutes":1440}`).status() == 200
+    expect rig.test_at("230", key: "first").status() == 201
+    move_clock(2h)
+    id = rig.read_dead()
+    move_clock(23h + 30m)
+    again = rig.test_at("230", key: "first")
+    expect rig.outcome(id) == "provisional"
+    expect again.status() == 409
+  })
+}
+
 test "a key can't post or read another site's readings" {
   with_server(() => {
     admin = signed_in("admin")
