@@ -1,0 +1,93 @@
+// Each measurement is in the log once, whatever happens between a post and its retries.
+import random
+import server/scenarios { Reply, kill, move_clock, start }
+import ./scenes { Rig, download, new_key, new_meter, new_rig, signed_in, with_server }
+
+with scenarios
+
+type Meter = amber | blue
+type Measurement = passing_test | failing_test | dead_reading | live_reading
+
+type Step =
+  | measure(Meter, Measurement)
+  | retry_all
+  | replace_key(Meter)
+  | revoke_and_issue_key(Meter)
+  | an_hour_passes
+  | over_a_day_passes
+  | restart
+
+// Evenly drawn steps seldom put anything between a post and its retry. This has every kind.
+fn shuffled_steps(seed: u64) -> List<Step> {
+  var steps: List<Step> = [:retry_all, :retry_all, :an_hour_passes, :over_a_day_passes, :restart]
+  for meter in Meter.all {
+    steps.append([:replace_key(meter), :revoke_and_issue_key(meter), :revoke_and_issue_key(meter)])
+    for measurement in Measurement.all {
+      steps.append([:measure(meter, measurement), :measure(meter, measurement)])
+    }
+  }
+
+  var rng = random.new(seed)
+  rng.shuffle(edit steps)
+  steps
+}
+
+// A meter's keys count up from 0, so the two meters use the same ones.
+data Posted { meter: Meter, measurement: Measurement, key: Text, id: Int, is_old: Bool = false }
+
+fn post(rig: Rig, measurement: Measurement, key: Str) -> Reply {
+  match measurement {
+    :passing_test => rig.test_at("230", key)
+    :failing_test => rig.test_at("0", key)
+    :dead_reading => rig.read("0", key)
+    :live_reading => rig.read("230", key)
+  }
+}
+
+fn retry(rig: Rig, first: Posted) {
+  again = post(rig, first.measurement, first.key)
+  expect again.status() == if first.is_old { 409 } else { 201 }
+  if not first.is_old { expect again.int_at("id") == first.id }
+}
+
+fn check_logged_once(steps: [Step]) {
+  with_server(() => {
+    var admin = signed_in("admin"), posted = List<Posted>()
+    site = new_rig(admin, "depot")
+    paths = Meter.all.map(meter => new_meter(admin, site.site, meter.name))
+    var rigs = paths.map(path => Rig { ..site, meter: new_key(admin, path) })
+    for step in steps {
+      match step {
+        :measure(meter, measurement) => {
+          key = "{posted.count(earlier => earlier.meter == meter)}"
+          id = post(rigs[Int(meter)], measurement, key).int_at("id")
+          posted.push(Posted { meter, measurement, key, id })
+        }
+        :retry_all => for first in posted { retry(rigs[Int(first.meter)], first) }
+        :replace_key(meter) => rigs[Int(meter)].meter = new_key(admin, paths[Int(meter)])
+        :revoke_and_issue_key(meter) => {
+          expect admin.delete("{paths[Int(meter)]}/key").status() == 204
+          rigs[Int(meter)].meter = new_key(admin, paths[Int(meter)])
+        }
+        :an_hour_passes => move_clock(1h)
+        :over_a_day_passes => {
+          move_clock(25h)
+          for edit first in posted { first.is_old = true }
+          admin = signed_in("admin")
+        }
+        :restart => {
+          kill()
+          start([])
+        }
+      }
+    }
+
+    for first in posted { retry(rigs[Int(first.meter)], first) }
+    expect download(admin, site.site, ["id"]) == posted.map(first => "{first.id}")
+  })
+}
+
+test "each measurement is logged once, whatever comes before its retries" (seed: u64) {
+  set_time_limit(10m)
+  check_logged_once(shuffled_steps(seed))
+}
