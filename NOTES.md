@@ -39,6 +39,10 @@
 - One pair of tests can bracket any number of readings, and one test can end a bracket and begin the
   next. The two tests needn't use the same source.
 - A reading names the latest passing test before it, and the first one after it.
+- A post is a retry if its meter has sent the same `Idempotency-Key` with the same measurement. If
+  the meter's key was revoked in between, a retried reading is shown as it is now, and not as it was
+  in the first reply. An entry that was logged before the server kept fingerprints is only
+  recognized for a day, and until its meter's key is revoked.
 - A reading keeps the window that its site had when it was taken.
 - A site's `max_dead_volts` is 0 to 50, applies in either polarity, and can't be changed.
 - A source is refused if a voltage that counts as dead would be within its tolerance.

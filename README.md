@@ -67,8 +67,9 @@ voltage has up to three decimal places, and a window is 1 to 1,440 minutes.
 | `GET /healthz` | anyone | |
 
 **A meter has to send a new `Idempotency-Key` with each measurement,** such as a UUID, and the same
-one with a retry, which for a day gets the first reply again. It should wait for each reply before it
-posts the next, since entries are timed and ordered as they arrive.
+one with a retry. A retry is never logged again, even if the meter has been given a new key. For a
+day it gets the first entry back, and later it gets 409 `already_done`. A meter should wait for each
+reply before it posts the next, since entries are timed and ordered as they arrive.
 
 A failed reading's `reason` is `no_test_before`, `no_test_after` or `voltage_present`.
 
@@ -115,6 +116,7 @@ statement. It doesn't cover the list in `GET /sites`, the background jobs, or a 
 | A source is added | A voltage that counts as dead at its site is outside its tolerance |
 | A test is added | Its result agrees with its source. That source and its meter are its site's |
 | A reading is added | It's provisional, and has its site's limit. Its meter and its tests are its site's |
+| Either is added | No other of its kind from that meter has the same fingerprint, which the server makes from the `Idempotency-Key` and the measurement |
 | A reading is accepted | It showed no voltage, and names a passing test of its meter on each side, within the window |
 | A reading is failed | Its reason is true, by all of the meter's tests that are saved by then |
 | A row is changed | No verdict, measurement or site's limit changes. A source can only be retired or put back, and a meter can only change its key |
@@ -126,8 +128,8 @@ statement. It doesn't cover the list in `GET /sites`, the background jobs, or a 
   log, over two sites with different limits and changing windows.
 - That the locks hold: a meter's posts take turns, and the job never fails a reading whose second
   test is logged in time.
-- Failing a reading on time, queueing and delivering the mail, and recording a retry once, through
-  crashes and outages.
+- Failing a reading on time, and queueing and delivering the mail, through crashes and outages.
+- That a retry is logged once, through those and through new keys and long waits.
 - That no reply or refusal depends on what another site measured. The gaps in ids do show how many
   entries other sites have.
 - That a downloaded log has each entry once, and every test that its readings name, even while

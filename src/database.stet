@@ -235,5 +235,24 @@ pub Migrations is db.Schema {
           execute function failure_has_a_true_reason()
         """,
     ),
+    // Entries from before these steps have no fingerprint.
+    db.step("add_test_fingerprint", "alter table proving_test add column fingerprint bytea")
+      .ignorable(),
+    db.step("add_reading_fingerprint", "alter table reading add column fingerprint bytea")
+      .ignorable(),
+    db.step(
+      "index_test_fingerprint",
+      """
+        create unique index concurrently if not exists test_is_logged_once
+          on proving_test (site_id, meter_id, fingerprint)
+        """,
+    ),
+    db.step(
+      "index_reading_fingerprint",
+      """
+        create unique index concurrently if not exists reading_is_logged_once
+          on reading (site_id, meter_id, fingerprint)
+        """,
+    ),
   ]
 }

@@ -1,7 +1,8 @@
 // Each measurement is in the log once, whatever happens between a post and its retries.
 import random
+import tasks
 import server/scenarios { Reply, kill, move_clock, start }
-import ./scenes { Rig, download, new_key, new_meter, new_rig, signed_in, with_server }
+import ./scenes { Rig, breaks, download, new_key, new_meter, new_rig, signed_in, with_server }
 
 with scenarios
 
@@ -90,4 +91,55 @@ fn check_logged_once(steps: [Step]) {
 test "each measurement is logged once, whatever comes before its retries" (seed: u64) {
   set_time_limit(10m)
   check_logged_once(shuffled_steps(seed))
+}
+
+test "an old idempotency key that comes with another measurement isn't taken for a retry" {
+  with_server(() => {
+    rig = new_rig(signed_in("admin"), "depot")
+    _ = (rig.read("0", key: "a"), rig.read("0", key: "b"), rig.test_at("230", key: "c"))
+    move_clock(25h)
+    expect rig.read("230", key: "a").int_at("id") == 4
+    expect rig.post("readings", `{"conductor":"L2","measured_volts":0}`, "b").int_at("id") == 5
+    expect rig.test_at("0", key: "c").int_at("id") == 6
+  })
+}
+
+test "retries that race under a new key get their test, though its source has been retired" {
+  with_server(() => {
+    admin = signed_in("admin")
+    var rig = new_rig(admin, "depot")
+    first = rig.test_at("230", key: "first").body
+    expect admin.delete("{rig.site}/sources/{rig.source_id}").status() == 204
+    expect admin.delete("{rig.site}/meters/1/key").status() == 204
+    rig.meter = new_key(admin, "{rig.site}/meters/1")
+    expect tasks
+      .map_index(3, _ => rig.test_at("230", key: "first"))
+      .all(again => again.body == first)
+    expect download(admin, rig.site, ["id"]) == ["1"]
+  })
+}
+
+test "the database refuses to log a post twice" {
+  with_server(() => {
+    rig = new_rig(signed_in("admin"), "depot")
+    _ = (rig.pass(), rig.read_dead())
+    expect breaks(
+      "test_is_logged_once",
+      """
+        insert into proving_test (id, site_id, meter_id, taken_at, source_id, measured_volts,
+          passed, fingerprint)
+        select 9, site_id, meter_id, taken_at, source_id, measured_volts, passed, fingerprint
+        from proving_test
+        """,
+    )
+    expect breaks(
+      "reading_is_logged_once",
+      """
+        insert into reading (id, site_id, meter_id, taken_at, conductor, measured_volts,
+          max_dead_volts, window_minutes, closes_at, fails_at, fingerprint)
+        select 9, site_id, meter_id, taken_at, conductor, measured_volts,
+          max_dead_volts, window_minutes, closes_at, fails_at, fingerprint from reading
+        """,
+    )
+  })
 }

@@ -6,7 +6,7 @@ import server/db { Tx }
 import server/http { Created }
 import server/verbs { Verbs }
 import ./access { Meter, Tests }
-import ./entries { Entry }
+import ./entries { Entry, Fingerprint, Sent }
 import ./settling
 import ./sources { Source }
 import ./values { Volts }
@@ -14,9 +14,8 @@ import ./verdict
 import ./voltage
 
 pub fn add_routes(edit router: http.Router<Text>) {
-  // Without an idempotency key, a first test that was sent again could pass for the second.
   router.with(access.for_meters, group => {
-    group.change("POST /sites/:site/proving-tests", add_test, key: :required)
+    group.change("POST /sites/:site/proving-tests", post_test, key: :required)
   })
 }
 
@@ -31,10 +30,24 @@ data ProvingTest is Json, Row {
   passed: Bool,
 }
 
-fn add_test(meter: Meter, edit tx: Tx, new: NewTest) -> Created<ProvingTest> {
+fn post_test(meter: Meter, edit tx: Tx, sent: Sent, new: NewTest) -> Created<ProvingTest> {
+  claim before add_test(_, _, added, _) { added == new }
+
+  fingerprint = sent.fingerprint("{new.source_id} {new.measured_volts}")
+  first = tx.one<ProvingTest>(
+    "select * from {access.tests_of(meter)} where fingerprint = {fingerprint}"
+  ) else return Created(add_test(meter, edit tx, new, fingerprint))
+  entries.refuse_late_retry(first.taken_at)
+  Created(first)
+}
+
+data TestRow is Row { proving: ProvingTest, fingerprint: Fingerprint }
+
+fn add_test(meter: Meter, edit tx: Tx, new: NewTest, fingerprint: Fingerprint) -> ProvingTest {
   // The row has what this meter measured, and passes exactly if that's within the tolerance of the
   // source that it named.
-  claim before db.Tx.insert<Tests, sql.OneOwner, ProvingTest>(_, _, saved) {
+  claim before db.Tx.insert<Tests, sql.OneOwner, TestRow>(_, _, inserted) {
+    saved = inserted.proving
     (saved.meter_id, saved.source_id, saved.measured_volts)
         == (meter.id, new.source_id, new.measured_volts)
       and (any entries.next(_) returned entry {
@@ -56,8 +69,10 @@ fn add_test(meter: Meter, edit tx: Tx, new: NewTest) -> Created<ProvingTest> {
   // A reading is only judged as it was locked, and by the test that was saved.
   claim before settling.settle(_, _, pending, after, now) {
     (any settling.lock_awaiting_test(_, _) returned waiting { waiting.has(pending) })
-      and any db.Tx.insert<Tests, sql.OneOwner, ProvingTest>(_, _, saved) returned _ {
-        after is some(second) and is_saved_as(second, saved) and now == saved.taken_at
+      and any db.Tx.insert<Tests, sql.OneOwner, TestRow>(_, _, saved) returned _ {
+        after is some(second)
+          and is_saved_as(second, saved.proving)
+          and now == saved.proving.taken_at
       }
   }
 
@@ -82,7 +97,7 @@ fn add_test(meter: Meter, edit tx: Tx, new: NewTest) -> Created<ProvingTest> {
     passed,
   }
 
-  tx.insert(access.tests_of(meter), added)
+  tx.insert(access.tests_of(meter), TestRow { proving: added, fingerprint })
   after = verdict.Test { id, meter_id: meter.id, taken_at, passed }
   for at, pending in waiting {
     invariant every done in waiting[..at] { settling.settle(pending: done) returned _ }
@@ -90,7 +105,7 @@ fn add_test(meter: Meter, edit tx: Tx, new: NewTest) -> Created<ProvingTest> {
     settling.settle(edit tx, meter.site, pending, after, taken_at)
   }
 
-  Created(added)
+  added
 }
 
 fn find_source(edit tx: Tx, meter: Meter, id: Int) -> Source {

@@ -8,7 +8,7 @@ import server/row
 import server/row_ids { Id }
 import server/verbs { Verbs }
 import ./access { Meter, Readings, Viewer }
-import ./entries
+import ./entries { Fingerprint, Sent }
 import ./settling { Status }
 import ./sites { Site }
 import ./values { Name, Paging, Volts }
@@ -16,7 +16,7 @@ import ./verdict { Reading, Reason, Test }
 
 pub fn add_routes(edit router: http.Router<Text>) {
   router.with(access.for_meters, group => {
-    group.change("POST /sites/:site/readings", add_reading, key: :required)
+    group.change("POST /sites/:site/readings", post_reading, key: :required)
   })
 
   router.with(access.for_viewers, group => {
@@ -44,6 +44,17 @@ data ShownReading is Row {
 
 ShownReading is Json { writes_null = true }
 
+fn post_reading(meter: Meter, edit tx: Tx, sent: Sent, new: NewReading) -> Created<ShownReading> {
+  claim before add_reading(_, _, added, _) { added == new }
+
+  fingerprint = sent.fingerprint("{new.conductor} {new.measured_volts}")
+  first = tx.one<ShownReading>(
+    "select * from {access.readings_of(meter)} where fingerprint = {fingerprint}"
+  ) else return Created(add_reading(meter, edit tx, new, fingerprint))
+  entries.refuse_late_retry(first.taken_at)
+  Created(first)
+}
+
 // A reading's row begins as provisional.
 data FirstRow is Row {
   reading: Reading,
@@ -51,9 +62,15 @@ data FirstRow is Row {
   closes_at: Moment,
   fails_at: Moment,
   test_before_id: Int?,
+  fingerprint: Fingerprint,
 }
 
-fn add_reading(meter: Meter, edit tx: Tx, new: NewReading) -> Created<ShownReading> {
+fn add_reading(
+  meter: Meter,
+  edit tx: Tx,
+  new: NewReading,
+  fingerprint: Fingerprint,
+) -> ShownReading {
   // The row has what this meter measured, and its site's own limit and window.
   claim before db.Tx.insert<Readings, sql.OneOwner, FirstRow>(_, _, saved) {
     saved.reading.meter_id == meter.id
@@ -109,10 +126,11 @@ fn add_reading(meter: Meter, edit tx: Tx, new: NewReading) -> Created<ShownReadi
     closes_at: reading.closes_at(),
     fails_at: reading.fails_at(),
     test_before_id: before?.id,
+    fingerprint,
   })
 
   settling.settle(edit tx, meter.site, settling.Pending { reading, before }, none, entry.taken_at)
-  Created(row.required(tx.find<ShownReading>(access.readings_of(meter), reading.id)))
+  row.required(tx.find<ShownReading>(access.readings_of(meter), reading.id))
 }
 
 // If the meter's latest passing test is too old, so are all of the others.
