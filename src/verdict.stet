@@ -83,6 +83,8 @@ pub fn Reading.fails_at(self) -> Moment {
     if is_closed(self, now) { now >= result }
   }
 
+  claim result >= @closes_at()
+
   @closes_at() + 1us
 }
 
