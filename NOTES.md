@@ -10,12 +10,25 @@
 3. **Who states the tolerance?** A meter that stated its own could pass any test. So a site's
    managers register each live source, with its nominal voltage and its tolerance.
 4. **Should a failed proving test spoil a reading?** As the spec is worded it doesn't: pass,
-   reading, fail, pass within the window is accepted. The failed test is in the log.
+   reading, fail, pass within the window is accepted. So is pass, fail, reading, pass, where the
+   meter's last test before the reading showed the live source as dead. The failed test is in the
+   log.
 5. **Should a reading with no test before it fail at once?** It can never be accepted. As the spec
    is worded, it's provisional until its window closes. Its `test_before_id` is null meanwhile.
 6. **Should a live reading spoil a dead one on the same conductor?** The spec judges each reading
    alone, and a conductor is only a name that the meter sends. So after pass, 0 V, 230 V, pass, the
    0 V reading is accepted. The 230 V one fails, and the supervisor is told of it.
+7. **Should a test still count once its key is revoked or its source retired?** It does. So a test
+   that was posted with a stolen key, or on a source that turned out to be faulty, can still be a
+   reading's first. The alternative is that the meter has to be tested again.
+8. **Should a manager's keys end when they leave?** They don't, so that meters keep working. But a
+   manager who kept a copy of one can still read the site's readings and post as that meter, and the
+   list of meters doesn't say who made each key.
+9. **Should a meter's posts be limited?** The spec gives no limit, so there's none. A meter that's
+   stuck can send the supervisor a mail for each reading. And one test can only accept about 100,000
+   waiting readings in the 30 seconds that a request has. Past that it gets 503, and isn't logged.
+10. **Should a downloaded log say which site it's from?** Neither the file nor its name does, so an
+    auditor who is handed several can't tell. The alternative is a column for the site.
 
 ## Rules that must always hold
 1. A proving test passes only if the measured voltage is within the source's tolerance of its
@@ -53,7 +66,8 @@
   the meter's earlier tests.
 - Any account can add a site. The admin sees only the sites that they manage, like anyone else.
 - A site's last manager can't be removed, but can be disabled. Nobody then reaches its log until the
-  admin enables them again.
+  admin enables them again. An account that's disabled, or only invited, counts as a manager, so the
+  last one who can sign in may leave the site to it.
 - A supervisor is an address, and needs no account. Their mail is tried until the relay takes it,
   every 15 minutes if the relay refuses it, and goes to the address that the site has at that try.
   After a crash it can arrive twice.

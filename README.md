@@ -8,7 +8,8 @@ as CSV. NOTES.md has the open questions and the finer rules.
 
 ## Running it
 `stet release` builds it into out/. It needs Postgres 14 or later, and creates its own tables. Any
-number of copies can share a database.
+number of copies can share a database. After you restore that or upgrade Postgres, run `analyze`, or
+a long log can take minutes to download instead of seconds.
 
 | Setting | |
 |-|-|
@@ -43,7 +44,8 @@ Then, in another shell, set up a site and prove a conductor dead:
 ## Routes
 Send a session's token or a meter's key as a bearer token. SITE stands for `/sites/:site`, and
 another site's path gets 404. Lists take `limit` and `after`, and return `items` and `next`. A
-voltage has up to three decimal places, and a window is 1 to 1,440 minutes.
+voltage has up to three decimal places, and one with more is refused. A window is 1 to 1,440
+minutes.
 
 | Route | Who | Body or query |
 |-|-|-|
