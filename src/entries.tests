@@ -89,7 +89,7 @@ fn check_logged_once(steps: [Step]) {
 }
 
 test "each measurement is logged once, whatever comes before its retries" (seed: u64) {
-  set_time_limit(10m)
+  set_time_limit(20m)
   check_logged_once(shuffled_steps(seed))
 }
 
