@@ -75,6 +75,10 @@ reply before it posts the next, since entries are timed and ordered as they arri
 
 A failed reading's `reason` is `no_test_before`, `no_test_after` or `voltage_present`.
 
+Each row of the CSV ends with `site_id`, as it's written in the site's path, and `site`, its name
+when the download began. The CSV puts an apostrophe before text that a spreadsheet would run as a
+formula or change as a number, so the conductor `-Q1` is written `'-Q1`.
+
 ## What's proved, and what isn't
 A proof can see which values a statement is given and what's done with its rows, but not what the
 statement does. So each one stops at the SQL, where the database's checks and the tests take over.

@@ -42,6 +42,8 @@ data Line is Row, csv.Csv {
   decided_at: Moment?,
   supervisor_told_at: Moment?,
   supervisor_email: Text?,
+  site_id: Text,
+  site: Text,
 }
 
 // Returns the line for a file that ends at this entry. A reading that a later test has accepted is
@@ -64,14 +66,17 @@ const batch_size = 500
 // still being saved. Any reading that names that test as its first is taken later still. So the
 // file ends where the log did when the download began, which leaves such a reading out too.
 fn write_log(site: Tenant, add: fn(Str) fails error.Error) {
-  end_id = tasks.limit_waits(30s, () => last_entry_id(site))
+  start = tasks.limit_waits(30s, () => start_download(site))
   var sheet = csv.Writer.for_people(','), last_id = 0
   sheet.write_header<Line>()
   add("\u{feff}")  // Without this mark, Excel garbles letters outside ASCII.
   loop {
-    batch = tasks.limit_waits(30s, () => lines_between(site, last_id, end_id))
+    batch = tasks.limit_waits(30s, () => lines_after(site, last_id, start))
     for line in batch {
-      sheet.write_record(line.as_of(end_id)) catch e { panic("every Line can be written: {e}") }
+      sheet.write_record(line.as_of(start.end_id)) catch e {
+        panic("every Line can be written: {e}")
+      }
+
       last_id = line.id
     }
 
@@ -80,17 +85,21 @@ fn write_log(site: Tenant, add: fn(Str) fails error.Error) {
   }
 }
 
-// Returns 0 if the site's log is empty.
-fn last_entry_id(site: Tenant) -> Int {
-  row.required(db.one<Int>("""
-    select greatest(0, (select max(id) from {access.tests_at(site)}),
-      (select max(id) from {access.readings_at(site)}))
+// What holds for the whole file. `end_id` is the last entry's, or 0 if the site's log is empty.
+data Start is Row { end_id: Int, site_name: Text }
+
+fn start_download(site: Tenant) -> Start {
+  row.required(db.one<Start>("""
+    select name as site_name, greatest(0, (select max(id) from {access.tests_at(site)}),
+      (select max(id) from {access.readings_at(site)})) as end_id
+    from {access.site_of(site)}
     """))
 }
 
-fn lines_between(site: Tenant, last_id: Int, end_id: Int) -> List<Line> {
+fn lines_after(site: Tenant, last_id: Int, start: Start) -> List<Line> {
+  Start { end_id, site_name } = start
   db.all<Line>("""
-    select entry.*, meter.name as meter
+    select entry.*, meter.name as meter, meter.site_id, {site_name}::text as site
     from (
       (select proving_test.id, taken_at, 'proving_test' as kind, meter_id, measured_volts,
         case when passed then 'passed' else 'failed' end as result,

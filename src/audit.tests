@@ -51,6 +51,37 @@ test "the log has a site's tests and readings in order, and no other site's" {
   })
 }
 
+test "each row ends with the site's id and its present name" {
+  with_server(() => {
+    admin = signed_in("admin")
+    (rig, _) = (new_rig(admin, "Depot"), new_rig(admin, "yard"))
+    _ = (rig.pass(), rig.read_dead())
+    expect admin.patch(rig.site, `{"name":"Depot, North"}`).status() == 200
+
+    [header, first, second] = admin.get("{rig.site}/log.csv").body.lines() else panic("2 rows")
+    expect header.trim_prefix("\u{feff}").split(',').list() == [
+      "id", "taken_at", "kind", "meter", "measured_volts", "result", "source", "nominal_volts",
+      "tolerance_volts", "conductor", "max_dead_volts", "window_minutes", "test_before_id",
+      "test_after_id", "reason", "decided_at", "supervisor_told_at", "supervisor_email", "site_id",
+      "site",
+    ]
+    for line in [first, second] {
+      expect line.ends_with(",{rig.site.trim_prefix("/sites/")},\"Depot, North\"")
+    }
+  })
+}
+
+test "a name that begins with a minus sign gets an apostrophe" {
+  with_server(() => {
+    admin = signed_in("admin")
+    rig = new_rig(admin, "depot")
+    expect admin.patch(rig.site, `{"name":"-North"}`).status() == 200
+    expect rig.post("readings", `{"conductor":"-Q1","measured_volts":-1}`).status() == 201
+    expect download(admin, rig.site, ["conductor", "measured_volts", "site"])
+      == ["'-Q1|-1.000|'-North"]
+  })
+}
+
 test "only the site's managers download its log" {
   with_server(() => {
     admin = signed_in("admin")
@@ -147,5 +178,19 @@ test "a reading that's accepted during a download is still provisional in that f
     at_start = admin.get("{rig.site}/log.csv").body
     expect download_around(rig, () => expect rig.pass() == 504) == at_start
     expect download(admin, rig.site, naming)[502..] == ["503|accepted|502|504", "504|passed||"]
+  })
+}
+
+test "a site that's renamed during a download keeps its old name in that file" {
+  with_server(() => {
+    admin = signed_in("admin")
+    rig = new_rig(admin, "depot")
+    _ = rig.pass()
+    add_failed_tests(500)
+    file = download_around(rig, () => {
+      expect admin.patch(rig.site, `{"name":"yard"}`).status() == 200
+    })
+
+    expect columns_of(file, ["site"]) == List.filled(501, "depot")
   })
 }
