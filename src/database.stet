@@ -254,5 +254,73 @@ pub Migrations is db.Schema {
           on reading (site_id, meter_id, fingerprint)
         """,
     ),
+    // No other index has `-id`, so Postgres can't choose to go through every meter's tests instead.
+    db.step(
+      "index_tests_newest_first",
+      """
+        create index concurrently if not exists test_by_meter
+          on proving_test (site_id, meter_id, (-id))
+        """,
+    ),
+    // An older build would accept a reading that a failed test has spoiled, and can't read the
+    // reasons for that. `reading_check` is the name that Postgres gave the check on test_after_id.
+    db.step(
+      "let_reading_name_failed_test",
+      """
+        alter table reading drop constraint reading_check, add constraint reading_check check (
+          (test_after_id is not null)
+            = (status = 'accepted' or reason is not distinct from 'test_failed_after')) not valid
+        """,
+    ).block_rollback(),
+    db.step("validate_reading_check", "alter table reading validate constraint reading_check"),
+    // "No test" need only be true of passing ones, so that a reading from an older build, whose
+    // failed tests went unheeded, still gets a verdict.
+    db.step(
+      "add_reasons_for_failed_tests",
+      """
+        create or replace function failure_has_a_true_reason() returns trigger language plpgsql as $$
+        declare
+          span interval := make_interval(mins => new.window_minutes);
+          nearest proving_test;
+          is_in_window boolean;
+        begin
+          if new.reason in ('no_test_before', 'test_failed_before') then
+            select * into nearest from proving_test
+            where site_id = new.site_id and meter_id = new.meter_id and -id > -new.id
+              and (not passed or taken_at <= new.taken_at)
+            order by -id limit 1;
+            is_in_window := found and nearest.taken_at >= new.taken_at - span;
+          end if;
+
+          if (case new.reason
+            when 'voltage_present' then abs(new.measured_volts) > new.max_dead_volts
+            when 'no_test_before' then not is_in_window or not exists (
+              select 1 from proving_test
+              where site_id = new.site_id and meter_id = new.meter_id and passed and id < new.id
+                and taken_at between new.taken_at - span and new.taken_at)
+            when 'test_failed_before' then
+              is_in_window and not nearest.passed and nearest.id = new.test_before_id
+            when 'no_test_after' then new.decided_at > new.taken_at + span and not exists (
+              select 1 from proving_test
+              where site_id = new.site_id and meter_id = new.meter_id and passed and id > new.id
+                and taken_at between new.taken_at and new.taken_at + span)
+            when 'test_failed_after' then exists (
+              select 1 from proving_test
+              where id = new.test_after_id and id > new.id and meter_id = new.meter_id
+                and not passed and taken_at <= new.taken_at + span
+            ) and not exists (
+              select 1 from proving_test
+              where site_id = new.site_id and meter_id = new.meter_id and passed
+                and id between new.id and new.test_after_id
+                and taken_at between new.taken_at and new.taken_at + span)
+          end) is not true then
+            raise check_violation using
+              message = 'reading ' || new.id || ' breaks failure_has_a_true_reason',
+              constraint = 'failure_has_a_true_reason';
+          end if;
+          return null;
+        end $$
+        """,
+    ),
   ]
 }

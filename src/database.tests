@@ -12,7 +12,15 @@ data Side { gap: Duration = 1m, meter_id: Int = 1, passed: Bool = true }
 
 // A reading by meter 1 with a window of five minutes, and the tests on either side of it. The
 // defaults are a reading that's rightly accepted.
-data Bracket { before: Side? = Side {}, volts: Volts = 0.2, after: Side? = Side {} }
+data Bracket {
+  earlier: Side? = none,
+  before: Side? = Side {},
+  volts: Volts = 0.2,
+  after: Side? = Side {},
+  later: Side? = none,
+}
+
+const failed: Side = Side { passed: false }
 
 fn with_two_meters(scene: fn()) {
   with_server(() => {
@@ -40,8 +48,10 @@ fn Bracket.insert(self, names: Int = -1) -> Int {
   id = 10 * (test_db.rows("select id from reading").size + 1)
   taken_at = time_of(id)
   with db.Pool = db.new_pool(), db.Db = test_db.of_scene() {
+    if @earlier is some(side) { insert_test(id - 2, taken_at - side.gap, side) }
     if @before is some(side) { insert_test(id - 1, taken_at - side.gap, side) }
     if @after is some(side) { insert_test(id + 1, taken_at + side.gap, side) }
+    if @later is some(side) { insert_test(id + 2, taken_at + side.gap, side) }
     _ = db.must_change("""
       insert into reading (id, site_id, meter_id, taken_at, conductor, measured_volts,
         max_dead_volts, window_minutes, closes_at, fails_at, test_before_id)
@@ -66,12 +76,13 @@ fn can_accept(id: Int, test_after_id: Int) -> Bool {
 }
 
 // `age` is how long after the reading it's failed.
-fn can_fail(id: Int, reason: Str, age: Duration = 5m + 1us) -> Bool {
+fn can_fail(id: Int, reason: Str, age: Duration = 5m + 1us, test_after_id: Int? = none) -> Bool {
   not breaks(
     "failure_has_a_true_reason",
     """
       update reading
-      set status = 'failed', reason = {reason}, decided_at = {time_of(id) + age}, fails_at = null
+      set status = 'failed', reason = {reason}, decided_at = {time_of(id) + age}, fails_at = null,
+        test_after_id = {test_after_id}
       where id = {id}
       """,
   )
@@ -133,26 +144,80 @@ test "the database refuses to fail a dead reading that has both tests, for any r
       Bracket { before: Side { gap: 0s }, volts: -3, after: Side { gap: 0s } },
     ] {
       id = bracket.insert()
-      for reason in ["voltage_present", "no_test_before", "no_test_after", "another"] {
+      for reason in [
+        "voltage_present", "no_test_before", "test_failed_before", "no_test_after", "another",
+      ] {
         expect not can_fail(id, reason)
       }
+
+      expect not can_fail(id, "test_failed_after", test_after_id: id + 1)
     }
   })
 }
 
-test "the database fails a reading for the test that it lacks, once its window has closed" {
+test "the database fails a reading for the test that it lacks, the second once it's too late" {
   with_two_meters(() => {
     var lacking: List<Side?> = [none]
     for side in bad_sides { lacking.push(side) }
     for side in lacking {
-      for (bracket, reason, other) in [
-        (Bracket { before: side, after: Side { gap: 0s } }, "no_test_before", "no_test_after"),
-        (Bracket { before: Side { gap: 0s }, after: side }, "no_test_after", "no_test_before"),
-      ] {
-        id = bracket.insert()
-        expect not can_fail(id, other) and not can_fail(id, reason, age: 5m)
-        expect can_fail(id, reason)
-      }
+      no_first = Bracket { before: side, after: Side { gap: 0s } }.insert()
+      expect not can_fail(no_first, "no_test_after")
+      expect can_fail(no_first, "no_test_before", age: 0s)
+
+      no_second = Bracket { before: Side { gap: 0s }, after: side }.insert()
+      expect not can_fail(no_second, "no_test_before")
+      expect not can_fail(no_second, "no_test_after", age: 5m)
+      expect can_fail(no_second, "no_test_after")
+    }
+  })
+}
+
+// Each test, and whether it spoils the reading that it's next to.
+const spoilers: List<(Side, Bool)> = [
+  (Side { passed: false, gap: 0s }, true),
+  (Side { passed: false, gap: 5m }, true),
+  (Side { passed: false, gap: -1us }, true),
+  (Side { passed: false, gap: 5m + 1us }, false),
+  (Side { passed: false, meter_id: 2 }, false),
+]
+
+test "the database fails a reading at once for its meter's failed test within the window" {
+  with_two_meters(() => {
+    for (side, spoils) in spoilers {
+      expect can_fail(Bracket { before: side }.insert(), "test_failed_before", age: 0s) == spoils
+      id = Bracket { after: side }.insert()
+      expect can_fail(id, "test_failed_after", age: 0s, test_after_id: id + 1) == spoils
+    }
+  })
+}
+
+test "the database only blames a failed test that's named, and has no pass nearer the reading" {
+  with_two_meters(() => {
+    shielded = Bracket { earlier: failed, later: failed }.insert(names: -2)
+    expect not can_fail(shielded, "test_failed_before")
+    for named in [-2, 2] {
+      expect not can_fail(shielded, "test_failed_after", test_after_id: shielded + named)
+    }
+
+    misnamed = Bracket { earlier: Side {}, before: failed }.insert(names: -2)
+    expect not can_fail(misnamed, "test_failed_before")
+    expect not can_fail(misnamed, "no_test_before")
+  })
+}
+
+test "the database has a failed reading name a second test exactly if that spoiled it" {
+  with_two_meters(() => {
+    id = Bracket { after: failed }.insert()
+    for (reason, named) in [("test_failed_after", none), ("no_test_after", some(id + 1))] {
+      expect breaks(
+        "reading_check",
+        """
+          update reading
+          set status = 'failed', reason = {reason}, decided_at = {time_of(id) + 6m}, fails_at = null,
+            test_after_id = {named}
+          where id = {id}
+          """,
+      )
     }
   })
 }
