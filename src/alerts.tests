@@ -33,10 +33,10 @@ test "the mail says why a reading failed" {
   with_server(() => {
     rig = new_rig(signed_in("admin"), "depot")
     since = checkpoint()
-    (untested, live) = (rig.read_dead(), rig.read("230").int_at("id"))
+    live = rig.read("230").int_at("id")
     expect becomes_true(5s, () => is_told(rig, live))
     expect last_as_reply(since.outgoing_calls(to_supervisor)).contains("limit of 3.000 V")
-    move_clock(5m)
+    untested = rig.read_dead()
     expect becomes_true(5s, () => is_told(rig, untested))
     expect last_as_reply(since.outgoing_calls(to_supervisor)).contains("in the 5 minutes before")
   })

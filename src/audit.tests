@@ -38,7 +38,7 @@ test "the log has a site's tests and readings in order, and no other site's" {
         "5|proving_test|12.500|failed|||",
         "6|proving_test|230.000|passed|||",
         "7|reading|-0.100|failed|6||no_test_after",
-        "8|reading|0.200|provisional|||",
+        "8|reading|0.200|failed|||no_test_before",
       ]
 
     expect download(admin, rig.site, ["meter", "source", "nominal_volts", "tolerance_volts"])[0]

@@ -71,13 +71,13 @@ fn modeled(steps: [Step], at: Int, shown: Shown, idle: Duration) -> Modeled {
     return Modeled { outcome: "voltage_present", window, before }
   }
 
-  if before is not none and after is not none {
+  if before is none { return Modeled { outcome: "no_test_before", window, before } }
+  if after is not none {
     return Modeled { outcome: "accepted", window, before, after }
   }
 
   is_open = tick * steps[at + 1..].sum(step => step.gap) + idle < 1m * window
-  missing = if before is none { "no_test_before" } else { "no_test_after" }
-  Modeled { outcome: if is_open { "provisional" } else { missing }, window, before }
+  Modeled { outcome: if is_open { "provisional" } else { "no_test_after" }, window, before }
 }
 
 fn Modeled.has_failed(self) -> Bool { @outcome != "accepted" and @outcome != "provisional" }

@@ -105,7 +105,7 @@ fn add_reading(
       }
   }
 
-  // So one that shows a voltage doesn't wait for its window to close.
+  // So one that can never be accepted doesn't wait for its window to close.
   claim if succeeds { settling.settle returned _ }
 
   site = row.required(tx.one<Site>("select * from {access.site_of(meter.site)}"))

@@ -38,7 +38,7 @@ test "a test that's too old, or that failed, doesn't open the bracket" {
     reply = rig.read("0")
     expect reply.json_at("test_before_id") == "null"
     _ = rig.pass()
-    expect rig.outcome(reply.int_at("id")) == "provisional"
+    expect rig.outcome(reply.int_at("id")) == "no_test_before"
   })
 }
 
@@ -78,7 +78,7 @@ test "the database refuses a reading that has another limit than its site's" {
   with_server(() => {
     admin = signed_in("admin")
     (rig, _) = (new_rig(admin, "depot", 0.5), new_rig(admin, "yard", 3))
-    _ = rig.read_dead()
+    _ = (rig.pass(), rig.read_dead())
     limits: List<Volts> = [3, 0.499, 0.5]
     for limit in limits {
       expect (limit != 0.5) == breaks(

@@ -15,7 +15,8 @@ pub Status is Row
 // A provisional reading whose row this transaction has locked, and the test before it.
 pub data Pending { reading: Reading, before: Test? }
 
-// Returns the readings that the meter's next test could get accepted.
+// Returns the readings that the meter's next test could get accepted. Only an older build left one
+// waiting with no first test, and the job fails that.
 pub fn lock_awaiting_test(edit tx: Tx, meter: Meter) -> List<Pending> {
   claim if succeeds {
     any lock_pending(_, _, _) returned locked { locked == result }
@@ -116,7 +117,7 @@ spec fn is_true(saved: Decision, pending: Pending, after: Test?, now: Moment) ->
     (:accepted, none) =>
       verdict.is_dead(reading) and has_before and has_after and saved.test_after_id == after?.id
     (:failed, some(:voltage_present)) => not verdict.is_dead(reading)
-    (:failed, some(:no_test_before)) => verdict.is_closed(reading, now) and not has_before
+    (:failed, some(:no_test_before)) => not has_before
     (:failed, some(:no_test_after)) => verdict.is_closed(reading, now) and not has_after
     else => false
   }

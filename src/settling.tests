@@ -34,13 +34,25 @@ test "without a second test, a reading fails as its window closes, and stays fai
   })
 }
 
-test "without a first test, a reading fails as its window closes" {
+test "without a test in the window before it, a reading fails as it arrives, and stays failed" {
   with_server(() => {
     rig = new_rig(signed_in("admin"), "depot")
-    id = rig.read_dead()
+    if each<Str?>(none, "230", "0") is some(volts) {
+      expect rig.test_at(volts).status() == 201
+      move_clock(5m + 1s)
+    }
+
+    since = checkpoint()
+    reply = rig.read("0.2")
+    expect reply.status() == 201
+    expect (reply.text_at("status"), reply.text_at("reason")) == ("failed", "no_test_before")
+    expect (reply.json_at("test_before_id"), reply.json_at("test_after_id")) == ("null", "null")
+    expect becomes_true(5s, () => since.outgoing_calls("MAIL").size == 1)
+
     _ = rig.pass()
     move_clock(5m)
-    expect becomes_true(3s, () => rig.outcome(id) == "no_test_before")
+    expect consistently(3s, () => rig.outcome(reply.int_at("id")) == "no_test_before")
+    expect since.outgoing_calls("MAIL").size == 1
   })
 }
 

@@ -30,7 +30,10 @@ pub fn judge(reading: Reading, before: Test?, after: Test?, now: Moment) -> Verd
 
   claim (result is :accepted(_)) == (is_dead(reading) and is_bracketed)
   claim (result is :provisional)
-    == (is_dead(reading) and not is_bracketed and not is_closed(reading, now))
+    == (is_dead(reading)
+      and is_proved_before(reading, before)
+      and not is_bracketed
+      and not is_closed(reading, now))
 
   // The log names the right test, and the supervisor is given a true reason.
   claim if result is :accepted(id) { after is some(second) and second.id == id }
@@ -42,13 +45,9 @@ pub fn judge(reading: Reading, before: Test?, after: Test?, now: Moment) -> Verd
     return :failed(:voltage_present)
   }
 
-  has_before = before is some(first) and reading.follows(first)
-  if has_before and after is some(second) and reading.precedes(second) {
-    return :accepted(second.id)
-  }
-
-  if now - reading.taken_at <= reading.window() { return :provisional }
-  :failed(if has_before { :no_test_after } else { :no_test_before })
+  if not (before is some(first) and reading.follows(first)) { return :failed(:no_test_before) }
+  if after is some(second) and reading.precedes(second) { return :accepted(second.id) }
+  if now - reading.taken_at <= reading.window() { :provisional } else { :failed(:no_test_after) }
 }
 
 // Whether the test counts as the one before this reading.

@@ -20,7 +20,7 @@ fn later(gap: Duration) -> Test {
 test "tests count up to the very edges of the window" {
   expect judge(dead, earlier(5m), later(5m), noon + 5m) == :accepted(3)
   expect judge(dead, earlier(0s), later(0s), noon) == :accepted(3)
-  expect judge(dead, earlier(5m + 1us), later(1m), noon + 1m) == :provisional
+  expect judge(dead, earlier(5m + 1us), later(1m), noon + 1m) == :failed(:no_test_before)
   expect judge(dead, earlier(1m), later(5m + 1us), noon + 5m + 1us) == :failed(:no_test_after)
 }
 
@@ -28,18 +28,24 @@ test "a reading is provisional until its window has closed" {
   expect dead.closes_at() == noon + 5m
   expect judge(dead, earlier(1m), none, noon + 5m) == :provisional
   expect judge(dead, earlier(1m), none, noon + 5m + 1us) == :failed(:no_test_after)
+}
+
+test "a reading with no test before it fails at once" {
+  expect judge(dead, none, none, noon) == :failed(:no_test_before)
   expect judge(dead, none, later(1m), noon + 6m) == :failed(:no_test_before)
 }
 
 test "a failed test, or another meter's, doesn't count" {
-  expect judge(dead, Test { ..earlier(1m), passed: false }, later(1m), noon + 1m) == :provisional
+  expect judge(dead, Test { ..earlier(1m), passed: false }, later(1m), noon + 1m)
+    == :failed(:no_test_before)
   expect judge(dead, earlier(1m), Test { ..later(1m), passed: false }, noon + 1m) == :provisional
-  expect judge(dead, Test { ..earlier(1m), meter_id: 8 }, later(1m), noon + 1m) == :provisional
+  expect judge(dead, Test { ..earlier(1m), meter_id: 8 }, later(1m), noon + 1m)
+    == :failed(:no_test_before)
   expect judge(dead, earlier(1m), Test { ..later(1m), meter_id: 8 }, noon + 1m) == :provisional
 }
 
 test "a test whose time is on the wrong side, as after the clock is set back, doesn't count" {
-  expect judge(dead, earlier(-1s), later(1m), noon + 1m) == :provisional
+  expect judge(dead, earlier(-1s), later(1m), noon + 1m) == :failed(:no_test_before)
   expect judge(dead, earlier(1m), later(-1s), noon - 1s) == :provisional
 }
 
