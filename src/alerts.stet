@@ -40,6 +40,8 @@ data Failure is Row {
   max_dead_volts: Volts,
   window_minutes: Int,
   reason: Reason?,
+  test_before_id: Int?,
+  test_after_id: Int?,
 }
 
 // Returns the address that the mail went to. That's looked up at each try, so correcting it also
@@ -57,7 +59,7 @@ fn send(sender: smtp.Address, site: Tenant, job: jobs.Job<Text>) -> Text {
     sender: smtp.Mailbox { name: "Voltage Verification Log", address: sender },
     to: [smtp.Mailbox { name: "", address }],
     subject: "Not proved dead: {failure.conductor} at {failure.site}",
-    text: failure.message(),
+    text: failure.message(site),
   })
 
   // The library would give up on a mail that the relay refuses, and nobody would be told.
@@ -70,12 +72,14 @@ fn send(sender: smtp.Address, site: Tenant, job: jobs.Job<Text>) -> Text {
   failure.supervisor_email
 }
 
-fn Failure.message(self) -> Text {
+fn Failure.message(self, site: Tenant) -> Text {
   window = @window_minutes.with_noun("minute", "minutes")
   why = match @reason else panic("only a failed reading is queued") {
     :voltage_present => "The meter showed a voltage above the site's limit of {@max_dead_volts} V."
     :no_test_before => "The meter passed no proving test in the {window} before the reading."
     :no_test_after => "The meter passed no proving test in the {window} after the reading."
+    :test_failed_before => describe_failed_test(site, @test_before_id, "before")
+    :test_failed_after => describe_failed_test(site, @test_after_id, "after")
   }
 
   """
@@ -89,6 +93,20 @@ fn Failure.message(self) -> Text {
     Measured: {@measured_volts} V
     Taken at: {@taken_at}
     Log entry: {@id}
+    """
+}
+
+data FailedTest is Row { source: Text, measured_volts: Volts }
+
+fn describe_failed_test(site: Tenant, id: Int?, side: Str) -> Text {
+  failed = row.required(db.one<FailedTest>("""
+    select source.name as source, measured_volts
+    from {access.tests_at(site)} join {access.sources_at(site)} on source.id = source_id
+    where proving_test.id = {id}
+    """))
+  """
+    The meter failed a proving test {side} the reading.
+    It measured {failed.measured_volts} V on this live source: {failed.source}
     """
 }
 

@@ -46,15 +46,23 @@ data Line is Row, csv.Csv {
   site: Text,
 }
 
-// Returns the line for a file that ends at this entry. A reading that a later test has accepted is
-// shown as it was before that test.
+// Returns the line for a file that ends at this entry. A reading that a later test has accepted or
+// spoiled is shown as it was before that test.
 fn Line.as_of(take self, end_id: Int) -> Line {
   // No reading names a second test that's past the end of the file, and no other line changes.
   claim if result.test_after_id is some(id) { id <= end_id }
   claim if (@test_after_id else end_id) <= end_id { result == self }
 
   if (@test_after_id else end_id) <= end_id { return self }
-  Line { ..self, result: "provisional", test_after_id: none, decided_at: none }
+  Line {
+    ..self,
+    result: "provisional",
+    test_after_id: none,
+    reason: none,
+    decided_at: none,
+    supervisor_told_at: none,
+    supervisor_email: none,
+  }
 }
 
 const batch_size = 500

@@ -8,11 +8,11 @@ import ./scenes {
 with scenarios
 
 // Pads the log with tests by the meter that took its first entry, which has to be a test.
-fn add_failed_tests(count: Int) {
+fn add_passed_tests(count: Int) {
   with db.Pool = db.new_pool(), db.Db = test_db.of_scene() {
     _ = db.must_change("""
       insert into proving_test (id, site_id, meter_id, taken_at, source_id, measured_volts, passed)
-      select nextval('entry_id'), site_id, meter_id, taken_at, source_id, 0, false
+      select nextval('entry_id'), site_id, meter_id, taken_at, source_id, 230, true
       from proving_test, generate_series(1, {count}::int) where id = 1
       """)
   }
@@ -34,7 +34,7 @@ test "the log has a site's tests and readings in order, and no other site's" {
     ])
       == [
         "1|proving_test|230.000|passed|||",
-        "2|reading|0.200|accepted|1|6|",
+        "2|reading|0.200|failed|1|5|test_failed_after",
         "5|proving_test|12.500|failed|||",
         "6|proving_test|230.000|passed|||",
         "7|reading|-0.100|failed|6||no_test_after",
@@ -107,7 +107,7 @@ test "a log of several batches has each entry once" {
     admin = signed_in("admin")
     rig = new_rig(admin, "depot")
     _ = (rig.pass(), rig.read_dead())
-    add_failed_tests(997)
+    add_passed_tests(997)
     expect rig.read_dead() == 1000
     expect download(admin, rig.site, ["id"]) == List.filled_by(1000, i => "{i + 1}")
   })
@@ -142,7 +142,7 @@ test "a download never names a first test that was still being saved as its batc
     rig = new_rig(admin, "depot")
     slow = Rig { ..rig, meter: scenes.new_key(admin, scenes.new_meter(admin, rig.site, "M-2")) }
     _ = rig.pass()
-    add_failed_tests(498)
+    add_passed_tests(498)
 
     // Test 500 waits for its source, so the first batch goes from 499 to 501.
     (_, stalled, file) = tasks.all(
@@ -158,9 +158,9 @@ test "a download never names a first test that was still being saved as its batc
       },
     )
     expect stalled == 500
-    expect columns_of(file, naming)[498..] == ["499|failed||", "501|provisional|1|"]
+    expect columns_of(file, naming)[498..] == ["499|passed||", "501|provisional|499|"]
     expect download(admin, rig.site, naming)[499..]
-      == ["500|passed||", "501|provisional|1|", "502|accepted|500|503", "503|passed||"]
+      == ["500|passed||", "501|provisional|499|", "502|accepted|500|503", "503|passed||"]
   })
 }
 
@@ -169,10 +169,10 @@ test "a reading that's accepted during a download is still provisional in that f
     admin = signed_in("admin")
     rig = new_rig(admin, "depot")
     _ = rig.pass()
-    add_failed_tests(499)
+    add_passed_tests(499)
     expect (rig.read_dead(), rig.pass()) == (501, 502)
     was_accepted = admin.get("{rig.site}/log.csv").body
-    expect columns_of(was_accepted, naming)[500..] == ["501|accepted|1|502", "502|passed||"]
+    expect columns_of(was_accepted, naming)[500..] == ["501|accepted|500|502", "502|passed||"]
 
     expect rig.read_dead() == 503
     at_start = admin.get("{rig.site}/log.csv").body
@@ -181,12 +181,33 @@ test "a reading that's accepted during a download is still provisional in that f
   })
 }
 
+test "a reading that's spoiled during a download is still provisional in that file" {
+  with_server(() => {
+    admin = signed_in("admin")
+    rig = new_rig(admin, "depot")
+    _ = rig.pass()
+    add_passed_tests(500)
+    expect rig.read_dead() == 502
+    at_start = admin.get("{rig.site}/log.csv").body
+    file = download_around(rig, () => {
+      expect rig.fail_test() == 503
+      expect becomes_true(
+        5s,
+        () => admin.get("{rig.site}/readings/502").json_at("told_at") != "null",
+      )
+    })
+
+    expect file == at_start
+    expect download(admin, rig.site, naming)[501..] == ["502|failed|501|503", "503|failed||"]
+  })
+}
+
 test "a site that's renamed during a download keeps its old name in that file" {
   with_server(() => {
     admin = signed_in("admin")
     rig = new_rig(admin, "depot")
     _ = rig.pass()
-    add_failed_tests(500)
+    add_passed_tests(500)
     file = download_around(rig, () => {
       expect admin.patch(rig.site, `{"name":"yard"}`).status() == 200
     })

@@ -61,7 +61,7 @@ fn modeled(steps: [Step], at: Int, shown: Shown, idle: Duration) -> Modeled {
   }
 
   for other_at, other in steps {
-    if other.action is not :pass(_) or other.meter != meter { continue }
+    if other.action is not (:pass(_) | :fail_test(_)) or other.meter != meter { continue }
     between = steps[min(at, other_at) + 1..max(at, other_at) + 1]
     if tick * between.sum(step => step.gap) > 1m * window { continue }
     if other_at < at { before = other_at } else if after is none { after = other_at }
@@ -71,9 +71,14 @@ fn modeled(steps: [Step], at: Int, shown: Shown, idle: Duration) -> Modeled {
     return Modeled { outcome: "voltage_present", window, before }
   }
 
-  if before is none { return Modeled { outcome: "no_test_before", window, before } }
-  if after is not none {
-    return Modeled { outcome: "accepted", window, before, after }
+  first = before else return Modeled { outcome: "no_test_before", window, before }
+  if steps[first].action is :fail_test(_) {
+    return Modeled { outcome: "test_failed_before", window, before }
+  }
+
+  if after is some(second) {
+    outcome = if steps[second].action is :pass(_) { "accepted" } else { "test_failed_after" }
+    return Modeled { outcome, window, before, after }
   }
 
   is_open = tick * steps[at + 1..].sum(step => step.gap) + idle < 1m * window
@@ -181,7 +186,14 @@ fn check_against_model(steps: [Step]) {
         if reading.has_failed() {
           failures += 1
           mails = since.outgoing_calls("MAIL {step.meter.site.name}.supervisor@example.com")
-          expect mails.any(mail => mail.body.words().last() == ids[at])
+          mail =
+            mails.first_where(mail => mail.body.words().last() == ids[at]) else panic("no mail")
+          is_spoiled = reading.outcome.starts_with("test_failed")
+          expect mail.body.contains("failed a proving test") == is_spoiled
+          if is_spoiled and (reading.after else reading.before) is some(failed_at) {
+            :fail_test(source) = steps[failed_at].action else panic("that test failed")
+            expect mail.body.contains("{source.wrong} V on this live source: {source.name}")
+          }
         }
       }
 
@@ -207,14 +219,14 @@ fn busy_shift(seed: u64) -> List<Step> {
     source = Source.all[rng.below(2)]
     Step {
       meter: Meter.all[rng.below(3)],
-      action: match rng.below(12) {
+      action: match rng.below(13) {
         0..=4 => :pass(source)
         5 => :fail_test(source)
-        6..=8 => :take_reading(:low)
-        9..=10 => :take_reading(Shown.all[1 + rng.below(2)])
+        6..=9 => :take_reading(:low)
+        10..=11 => :take_reading(Shown.all[1 + rng.below(2)])
         else => :set_window(Window.all[rng.below(2)])
       },
-      gap: if rng.below(6) == 0 { 1 + rng.below(2) } else { 0 },
+      gap: if rng.below(8) == 0 { 1 + rng.below(2) } else { 0 },
     }
   })
 }
@@ -235,7 +247,7 @@ test "busy shifts reach every outcome, and get many readings accepted" {
     }
   }
 
-  expect outcomes.size == 5 and outcomes.all((_, count) => count >= 20)
+  expect outcomes.size == 7 and outcomes.all((_, count) => count >= 20)
   expect outcomes["accepted"] >= 100
 }
 

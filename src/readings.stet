@@ -133,17 +133,18 @@ fn add_reading(
   row.required(tx.find<ShownReading>(access.readings_of(meter), reading.id))
 }
 
-// If the meter's latest passing test is too old, so are all of the others.
+// The meter's latest test goes by the log's order, which holds even if the clock was set back. If
+// that's too old, so are all of the others.
 fn find_test_before(edit tx: Tx, meter: Meter, reading: Reading) -> Test? {
   claim if succeeds {
     any db.Tx.one<Test>(_, _) returned stored {
-      result == if verdict.is_proved_before(reading, stored) { stored } else { none }
+      result == if verdict.has_test_before(reading, stored) { stored } else { none }
     }
   }
 
   latest = try tx.one<Test>("""
-    select * from {access.tests_of(meter)} where passed and taken_at <= {reading.taken_at}
-    order by taken_at desc, id desc limit 1
+    select * from {access.tests_of(meter)} where not passed or taken_at <= {reading.taken_at}
+    order by -id limit 1
     """)
   if reading.follows(latest) { latest } else { none }
 }

@@ -16,7 +16,7 @@ test "a reading is provisional until the same meter passes its second test" {
 
     move_clock(4m)
     _ = neighbor.pass()
-    expect rig.test_at("0").status() == 201
+    _ = neighbor.fail_test()
     expect rig.outcome(first) == "provisional"
 
     after = rig.pass()
@@ -34,11 +34,10 @@ test "a test that's too old, or that failed, doesn't open the bracket" {
     rig = new_rig(signed_in("admin"), "depot")
     _ = rig.pass()
     move_clock(5m + 1s)
-    expect rig.test_at("0").status() == 201
-    reply = rig.read("0")
-    expect reply.json_at("test_before_id") == "null"
-    _ = rig.pass()
-    expect rig.outcome(reply.int_at("id")) == "no_test_before"
+    stale = rig.read_dead()
+    (failed, spoiled, _) = (rig.fail_test(), rig.read_dead(), rig.pass())
+    expect rig.outcome(stale) == "no_test_before" and rig.tests_of(stale) == (none, none)
+    expect rig.outcome(spoiled) == "test_failed_before" and rig.tests_of(spoiled) == (failed, none)
   })
 }
 
@@ -180,7 +179,16 @@ test "readings that race a test are accepted exactly if they come before it in t
 test "the database refuses to accept a reading without its tests, or to rewrite one" {
   with_server(() => {
     rig = new_rig(signed_in("admin"), "depot")
-    expect (rig.pass(), rig.read_dead(), rig.test_at("0").int_at("id")) == (1, 2, 3)
+    expect (rig.pass(), rig.read_dead()) == (1, 2)
+
+    // A failed test that came by the route would settle the reading.
+    expect not breaks(
+      "test_passes_within_tolerance",
+      """
+        insert into proving_test (id, site_id, meter_id, taken_at, source_id, measured_volts, passed)
+        select nextval('entry_id'), site_id, meter_id, now(), source_id, 0, false from proving_test
+        """,
+    )
     for after in [1, 3] {
       expect breaks(
         "accepted_is_bracketed",

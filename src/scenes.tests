@@ -113,12 +113,19 @@ pub fn Rig.read(self, volts: Str, key: Str? = none) -> Reply {
 
 // Each of these returns the new entry's id.
 pub fn Rig.pass(self) -> Int { @test_at("230").int_at("id") }
+pub fn Rig.fail_test(self) -> Int { @test_at("0").int_at("id") }
 pub fn Rig.read_dead(self) -> Int { @read("0.2").int_at("id") }
 
 // Returns a reading's status, or its reason if it has failed.
 pub fn Rig.outcome(self, id: Int) -> Text {
   shown = @meter.get("{@site}/readings/{id}")
   shown.text_at(if shown.text_at("status") == "failed" { "reason" } else { "status" })
+}
+
+// Returns the ids of the tests that a reading names.
+pub fn Rig.tests_of(self, id: Int) -> (Int?, Int?) {
+  shown = @meter.get("{@site}/readings/{id}")
+  (shown.json_at("test_before_id").to_int(), shown.json_at("test_after_id").to_int())
 }
 
 // Returns these columns of a CSV file, with a line of text for each row.

@@ -15,7 +15,7 @@ pub Status is Row
 // A provisional reading whose row this transaction has locked, and the test before it.
 pub data Pending { reading: Reading, before: Test? }
 
-// Returns the readings that the meter's next test could get accepted. Only an older build left one
+// Returns the readings that the meter's next test would settle. Only an older build left one
 // waiting with no first test, and the job fails that.
 pub fn lock_awaiting_test(edit tx: Tx, meter: Meter) -> List<Pending> {
   claim if succeeds {
@@ -91,7 +91,8 @@ pub fn settle(edit tx: Tx, site: Tenant, pending: Pending, after: Test?, now: Mo
     :accepted(test_after_id) => Decision { id, status: :accepted, test_after_id, decided_at: now }
     :failed(reason) => {
       alerts.queue(edit tx, site, id)
-      Decision { id, status: :failed, reason, decided_at: now }
+      test_after_id = if reason == :test_failed_after { after?.id } else { none }
+      Decision { id, status: :failed, reason, test_after_id, decided_at: now }
     }
   }
 
@@ -111,16 +112,23 @@ fn save(edit tx: Tx, site: Tenant, new: Decision) {
 // Whether the spec allows this row, given these tests. It doesn't ask `judge`.
 spec fn is_true(saved: Decision, pending: Pending, after: Test?, now: Moment) -> Bool {
   reading = pending.reading
-  has_before = verdict.is_proved_before(reading, pending.before)
-  has_after = verdict.is_proved_after(reading, after)
-  saved.id == reading.id and saved.decided_at == now and match (saved.status, saved.reason) {
-    (:accepted, none) =>
-      verdict.is_dead(reading) and has_before and has_after and saved.test_after_id == after?.id
-    (:failed, some(:voltage_present)) => not verdict.is_dead(reading)
-    (:failed, some(:no_test_before)) => not has_before
-    (:failed, some(:no_test_after)) => verdict.is_closed(reading, now) and not has_after
-    else => false
-  }
+  has_begun = verdict.is_dead(reading) and verdict.is_proved_before(reading, pending.before)
+  has_passed = verdict.is_proved_after(reading, after)
+  has_failed = verdict.is_spoiled_after(reading, after)
+  names_second = saved.status == :accepted or saved.reason == some(:test_failed_after)
+  saved.id == reading.id
+    and saved.decided_at == now
+    and saved.test_after_id == (if names_second { after?.id } else { none })
+    and match (saved.status, saved.reason) {
+      (:accepted, none) => has_begun and has_passed
+      (:failed, some(:voltage_present)) => not verdict.is_dead(reading)
+      (:failed, some(:no_test_before)) => not verdict.has_test_before(reading, pending.before)
+      (:failed, some(:test_failed_before)) => verdict.is_spoiled_before(reading, pending.before)
+      (:failed, some(:no_test_after)) =>
+        verdict.is_closed(reading, now) and not has_passed and not has_failed
+      (:failed, some(:test_failed_after)) => has_failed
+      else => false
+    }
 }
 
 // Fails each reading whose window closes without both tests, until the server stops.
