@@ -322,5 +322,33 @@ pub Migrations is db.Schema {
         end $$
         """,
     ),
+    // An older build's readings are let off, or the test that accepts one would be refused.
+    db.step(
+      "add_reading_heeds_failed_tests",
+      "alter table reading add column heeds_failed_tests boolean not null default false",
+    ),
+    db.step(
+      "accepted_is_unspoiled",
+      """
+        create function accepted_is_unspoiled() returns trigger language plpgsql as $$
+        begin
+          if not new.heeds_failed_tests or exists (
+            select 1 from proving_test
+            where site_id = new.site_id and meter_id = new.meter_id and not passed
+              and -id > -new.test_after_id and -id < -new.test_before_id
+          ) then
+            raise check_violation using
+              message = 'reading ' || new.id || ' breaks accepted_is_unspoiled',
+              constraint = 'accepted_is_unspoiled';
+          end if;
+          return null;
+        end $$;
+        create constraint trigger accepted_is_unspoiled after update on reading
+          deferrable initially deferred
+          for each row
+          when (old.heeds_failed_tests and (new.status = 'accepted' or not new.heeds_failed_tests))
+          execute function accepted_is_unspoiled()
+        """,
+    ),
   ]
 }

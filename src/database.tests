@@ -1,6 +1,7 @@
 // The database's rules for a verdict, on rows that are written straight into it. That's the only
 // way to put a test within a microsecond of a window's edge.
-import server/scenarios
+import sql
+import server/scenarios { becomes_true, checkpoint, move_clock }
 import server/test_db
 import ./scenes { breaks, new_meter, new_rig, signed_in, with_server }
 import ./values { Volts }
@@ -54,9 +55,9 @@ fn Bracket.insert(self, names: Int = -1) -> Int {
     if @later is some(side) { insert_test(id + 2, taken_at + side.gap, side) }
     _ = db.must_change("""
       insert into reading (id, site_id, meter_id, taken_at, conductor, measured_volts,
-        max_dead_volts, window_minutes, closes_at, fails_at, test_before_id)
+        max_dead_volts, window_minutes, closes_at, fails_at, test_before_id, heeds_failed_tests)
       select {id}, id, 1, {taken_at}, 'L1', {@volts}, 3, 5, {taken_at + 5m}, {taken_at + 5m + 1us},
-        {@before.map(_ => id + names)}
+        {@before.map(_ => id + names)}, true
       from site
       """)
   }
@@ -64,15 +65,12 @@ fn Bracket.insert(self, names: Int = -1) -> Int {
   id
 }
 
-fn can_accept(id: Int, test_after_id: Int) -> Bool {
-  not breaks(
-    "accepted_is_bracketed",
-    """
-      update reading
-      set status = 'accepted', test_after_id = {test_after_id}, decided_at = now(), fails_at = null
-      where id = {id}
-      """,
-  )
+fn can_accept(id: Int, test_after_id: Int, rule: Str = "accepted_is_bracketed") -> Bool {
+  not breaks(rule, """
+    update reading
+    set status = 'accepted', test_after_id = {test_after_id}, decided_at = now(), fails_at = null
+    where id = {id}
+    """)
 }
 
 // `age` is how long after the reading it's failed.
@@ -124,6 +122,21 @@ test "the database refuses to accept a reading that's live, or lacks a good test
       id = bracket.insert()
       expect not can_accept(id, id + 1)
     }
+  })
+}
+
+test "the database refuses to accept a reading with a failed test between its two passes" {
+  with_two_meters(() => {
+    for side in [failed, Side { passed: false, gap: -1us }, Side { passed: false, meter_id: 2 }] {
+      is_harmless = side.meter_id == 2
+      first = Bracket { earlier: Side { gap: 2m }, before: side }.insert(names: -2)
+      expect can_accept(first, first + 1, "accepted_is_unspoiled") == is_harmless
+      second = Bracket { after: side, later: Side { gap: 2m } }.insert()
+      expect can_accept(second, second + 2, "accepted_is_unspoiled") == is_harmless
+    }
+
+    outside = Bracket { earlier: failed, later: failed }.insert()
+    expect can_accept(outside, outside + 1)
   })
 }
 
@@ -227,5 +240,61 @@ test "the database fails a live reading at once" {
     for bracket in [Bracket { volts: 3.001 }, Bracket { volts: -3.001 }] {
       expect can_fail(bracket.insert(), "voltage_present", age: 0s)
     }
+  })
+}
+
+// ## The upgrade that made failed tests count
+
+const steps_before_upgrade = 36
+
+// Meter 1 logged pass, reading, fail, pass, which was accepted, and then fail, reading, fail.
+// Meter 2 logged fail, reading. That was an hour ago, and the window is two hours.
+const old_log: Sql = """
+  insert into site values ('tenant:old', 'depot', 'sue@example.com', 120, 3);
+  insert into source values (1, 'tenant:old', 'Proving unit', 230, 23);
+  insert into meter values (1, 'tenant:old', 'M-1'), (2, 'tenant:old', 'M-2');
+  insert into proving_test
+    select id, 'tenant:old', meter_id, now(), 1, volts, volts = 230
+    from (values (1, 1, 230), (3, 1, 0), (4, 1, 230), (5, 1, 0), (7, 1, 0), (8, 2, 0))
+      given (id, meter_id, volts);
+  insert into reading (id, site_id, meter_id, taken_at, conductor, measured_volts, max_dead_volts,
+    window_minutes, closes_at, fails_at, test_before_id)
+    select id, 'tenant:old', meter_id, now(), 'L1', 0.2, 3, 120, now() + interval '2 hours',
+      now() + interval '2 hours 1 microsecond', test_before_id
+    from (values (2, 1, 1), (6, 1, 4), (9, 2, null)) given (id, meter_id, test_before_id);
+  update reading set status = 'accepted', test_after_id = 4, decided_at = now(), fails_at = null
+    where id = 2;
+  alter sequence entry_id restart with 10
+  """
+
+test "an older build's verdicts stay, and each reading that it left waiting gets one" {
+  (volts, ending) = each<(Str?, Str)>(
+    ("230", "6|accepted|4|10|"),
+    ("0", "6|failed|4|10|test_failed_after"),
+    (none, "6|failed|4||no_test_after"),
+  )
+  scenes.with_server_on(Migrations.steps[..steps_before_upgrade], [old_log], () => {
+    (admin, admin_id, site) = (signed_in("admin"), scenes.id_of("admin"), "/sites/tenant:old")
+    with db.Pool = db.new_pool(), db.Db = test_db.of_scene() {
+      _ = db.must_change(
+        "insert into st_seat (tenant, who, role) values ('tenant:old', {admin_id}, 'manager')"
+      )
+    }
+
+    since = checkpoint()
+    if volts is some(measured) {
+      for meter_id in [1, 2] {
+        meter = scenes.new_key(admin, "{site}/meters/{meter_id}")
+        expect scenes.Rig { site, source_id: 1, meter }.test_at(measured).status() == 201
+      }
+    }
+
+    move_clock(1h + 1m)
+    failures = if ending.contains("accepted") { 1 } else { 2 }
+    expect becomes_true(10s, () => since.outgoing_calls("MAIL sue@example.com").size == failures)
+    log = scenes.download(admin, site, [
+      "id", "result", "test_before_id", "test_after_id", "reason",
+    ])
+    expect [log[1], log[5], log[8]] == ["2|accepted|1|4|", ending, "9|failed|||no_test_before"]
   })
 }

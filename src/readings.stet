@@ -63,6 +63,7 @@ data FirstRow is Row {
   fails_at: Moment,
   test_before_id: Int?,
   fingerprint: Fingerprint,
+  heeds_failed_tests: Bool,  // so the database won't accept it with one between its two passes
 }
 
 fn add_reading(
@@ -127,6 +128,7 @@ fn add_reading(
     fails_at: reading.fails_at(),
     test_before_id: before?.id,
     fingerprint,
+    heeds_failed_tests: true,
   })
 
   settling.settle(edit tx, meter.site, settling.Pending { reading, before }, none, entry.taken_at)

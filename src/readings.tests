@@ -202,12 +202,20 @@ test "the database refuses to accept a reading without its tests, or to rewrite 
     expect breaks("reading_is_never_rewritten", "update reading set conductor = 'L2' where id = 2")
     expect breaks("reading_is_never_deleted", "delete from reading where id = 2")
 
-    expect rig.pass() == 4
+    // It holds the server's own readings to their nearest tests, and they can't be let off.
+    expect rig.test_at("230").status() == 400 and rig.outcome(2) == "provisional"
+    expect breaks(
+      "accepted_is_unspoiled",
+      "update reading set heeds_failed_tests = false where id = 2",
+    )
+
+    (_, _, id, _) = (rig.fail_test(), rig.pass(), rig.read_dead(), rig.pass())
+    expect rig.outcome(id) == "accepted"
     expect breaks(
       "verdict_is_final",
       """
         update reading set status = 'provisional', test_after_id = null, decided_at = null,
-          fails_at = now() where id = 2
+          fails_at = now() where id = {id}
         """,
     )
   })

@@ -16,14 +16,17 @@ import ./values { Volts }
 
 pub const password: Str = "a long password for tests"
 
-pub fn with_server(scene: fn()) {
+pub fn with_server(scene: fn()) { with_server_on(database.Migrations.steps, [], scene) }
+
+// The server starts on a database that has had these migrations, and then these statements.
+pub fn with_server_on(migrations: [db.Step], inserts: [Sql], scene: fn()) {
   settings: List<Text> = [
     "ADMIN_EMAIL=admin@example.com",
     "ADMIN_PASSWORD={password}",
     "SMTP={mail_relay_address("smtp")}",
     "MAIL_FROM=log@example.com",
   ]
-  test_db.run(main.main, database.Migrations.steps, settings: settings, scene)
+  test_db.run(main.main, migrations, settings: settings, inserts: inserts, scene)
 }
 
 pub fn try_log_in(name: Str, given: Str) -> Reply {
