@@ -282,38 +282,39 @@ pub Migrations is db.Schema {
         declare
           span interval := make_interval(mins => new.window_minutes);
           nearest proving_test;
-          is_in_window boolean;
+          is_true boolean;
         begin
-          if new.reason in ('no_test_before', 'test_failed_before') then
+          if new.reason = 'voltage_present' then
+            is_true := abs(new.measured_volts) > new.max_dead_volts;
+          elsif new.reason in ('no_test_before', 'test_failed_before') then
             select * into nearest from proving_test
             where site_id = new.site_id and meter_id = new.meter_id and -id > -new.id
               and (not passed or taken_at <= new.taken_at)
             order by -id limit 1;
-            is_in_window := found and nearest.taken_at >= new.taken_at - span;
-          end if;
-
-          if (case new.reason
-            when 'voltage_present' then abs(new.measured_volts) > new.max_dead_volts
-            when 'no_test_before' then not is_in_window or not exists (
-              select 1 from proving_test
-              where site_id = new.site_id and meter_id = new.meter_id and passed and id < new.id
-                and taken_at between new.taken_at - span and new.taken_at)
-            when 'test_failed_before' then
-              is_in_window and not nearest.passed and nearest.id = new.test_before_id
-            when 'no_test_after' then new.decided_at > new.taken_at + span and not exists (
+            if not found or nearest.taken_at < new.taken_at - span then
+              is_true := new.reason = 'no_test_before';
+            elsif new.reason = 'test_failed_before' then
+              is_true := not nearest.passed and nearest.id = new.test_before_id;
+            else
+              is_true := not exists (
+                select 1 from proving_test
+                where site_id = new.site_id and meter_id = new.meter_id and passed and id < new.id
+                  and taken_at between new.taken_at - span and new.taken_at);
+            end if;
+          elsif new.reason = 'no_test_after' then
+            is_true := new.decided_at > new.taken_at + span and not exists (
               select 1 from proving_test
               where site_id = new.site_id and meter_id = new.meter_id and passed and id > new.id
-                and taken_at between new.taken_at and new.taken_at + span)
-            when 'test_failed_after' then exists (
-              select 1 from proving_test
-              where id = new.test_after_id and id > new.id and meter_id = new.meter_id
-                and not passed and taken_at <= new.taken_at + span
-            ) and not exists (
-              select 1 from proving_test
-              where site_id = new.site_id and meter_id = new.meter_id and passed
-                and id between new.id and new.test_after_id
-                and taken_at between new.taken_at and new.taken_at + span)
-          end) is not true then
+                and taken_at between new.taken_at and new.taken_at + span);
+          elsif new.reason = 'test_failed_after' then
+            select bool_or(id = new.test_after_id and not passed and taken_at <= new.taken_at + span)
+              and not bool_or(passed and taken_at between new.taken_at and new.taken_at + span)
+            into is_true from proving_test
+            where site_id = new.site_id and meter_id = new.meter_id
+              and -id >= -new.test_after_id and -id < -new.id;
+          end if;
+
+          if is_true is not true then
             raise check_violation using
               message = 'reading ' || new.id || ' breaks failure_has_a_true_reason',
               constraint = 'failure_has_a_true_reason';
