@@ -299,3 +299,21 @@ test "whatever fails as a window closes, the reading fails and the supervisor is
     expect not since.outgoing_calls("MAIL depot.supervisor@example.com").is_empty()
   })
 }
+
+test "whatever fails while a meter posts a failed test, its reading fails and the supervisor is told" {
+  set_time_limit(10m)
+  with_server(() => {
+    rig = new_rig(signed_in("admin"), "depot")
+    (_, id) = (rig.pass(), rig.read_dead())
+    since = checkpoint()
+    _ = simulate(() => rig.test_at("0", key: "second"))
+    expect becomes_true(1m, () => rig.test_at("0", key: "second").end is :status(201))
+    expect becomes_true(
+      5m,
+      () => not test_db.rows("select id from reading where told_at is not null").is_empty(),
+    )
+    expect test_db.rows("select id from proving_test").size == 2
+    expect rig.outcome(id) == "test_failed_after"
+    expect not since.outgoing_calls("MAIL depot.supervisor@example.com").is_empty()
+  })
+}

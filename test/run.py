@@ -2,6 +2,8 @@
 # Races two copies of the built server on one database, with a real mail relay. It's given the
 # program's path in PROGRAM, free ports from PORT, and an empty database in DATABASE_URL.
 import csv
+import email
+import email.policy
 import http.client
 import io
 import json
@@ -94,8 +96,8 @@ class Rig:
         other.key = self.new_key(name)
         return other
 
-    def prove(self, **how):
-        test = {"source_id": self.source_id, "measured_volts": 231.5}
+    def prove(self, volts=231.5, **how):
+        test = {"source_id": self.source_id, "measured_volts": volts}
         return call(self.key, "POST", f"{self.site}/proving-tests", test, **how)
 
     def read(self, volts=0.2, conductor="L1", **how):
@@ -165,6 +167,60 @@ def the_largest_reading_is_mailed_once(rig):
     assert len(mails) == 1 and "sue@example.com" in mails[0], mails
 
 
+def wait_until_told(rig):
+    readings = lambda: [line for line in rig.log() if line["kind"] == "reading"]
+    wait_until(lambda: all(line["supervisor_told_at"] for line in readings() if line["reason"]))
+
+
+def the_largest_failed_test_is_mailed(rig, source):
+    mails.clear()
+    rig.prove(-2_000_000)
+    assert rig.read(conductor="\U0001f50c" * 200)["reason"] == "test_failed_before"
+    wait_until_told(rig)
+    [mail] = mails
+    text = email.message_from_string(mail, policy=email.policy.default).get_content()
+    assert f"-2000000.000 V on this live source: {source}" in text, text
+    assert {(line["site_id"], line["site"]) for line in rig.log()} == {(rig.site.split("/")[2], source)}
+
+
+def racing_failures_spoil_just_the_readings_beside_them(rig, pool):
+    def post(i):
+        if i % 3:
+            return rig.read(copy=i)
+        return rig.prove(0 if i % 9 == 0 else 230, copy=i)
+
+    mails.clear()
+    rig.prove()
+    list(pool.map(post, range(300)))
+    rig.prove()
+    wait_until_told(rig)
+    log = rig.log()
+    assert len(log) == 302
+    for at, line in enumerate(log):
+        if line["kind"] == "reading":
+            before = [other for other in log[:at] if other["kind"] == "proving_test"][-1]
+            after = [other for other in log[at:] if other["kind"] == "proving_test"][0]
+            if before["result"] == "failed":
+                expected = ("failed", "test_failed_before", "")
+            elif after["result"] == "failed":
+                expected = ("failed", "test_failed_after", after["id"])
+            else:
+                expected = ("accepted", "", after["id"])
+            assert (line["result"], line["reason"], line["test_after_id"]) == expected, line
+            assert line["test_before_id"] == before["id"], line
+    assert len(mails) == sum(1 for line in log if line["reason"]) > 0
+
+
+def one_failed_test_spoils_a_backlog(rig, pool):
+    mails.clear()
+    rig.prove()
+    list(pool.map(lambda i: rig.read(copy=i), range(BACKLOG)))
+    rig.prove(0)
+    assert [line["reason"] for line in rig.log()] == [""] + ["test_failed_after"] * BACKLOG + [""]
+    wait_until_told(rig)
+    assert len(mails) == BACKLOG
+
+
 socketserver.ThreadingTCPServer.allow_reuse_address = True
 socketserver.ThreadingTCPServer.daemon_threads = True
 relay = socketserver.ThreadingTCPServer(("127.0.0.1", RELAY_PORT), Relay)
@@ -178,7 +234,10 @@ try:
         twins_are_recorded_once(Rig(admin, "twins"), pool)
         one_test_accepts_a_backlog(Rig(admin, "backlog"), pool)
         downloads_hold_together_while_meters_post(Rig(admin, "audit"), pool)
-    the_largest_reading_is_mailed_once(Rig(admin, "\u00e9" * 200))
+        the_largest_reading_is_mailed_once(Rig(admin, "\u00e9" * 200))
+        the_largest_failed_test_is_mailed(Rig(admin, "\U0001f50b" * 200), "\U0001f50b" * 200)
+        racing_failures_spoil_just_the_readings_beside_them(Rig(admin, "faulty"), pool)
+        one_failed_test_spoils_a_backlog(Rig(admin, "spoiled"), pool)
 finally:
     for server in servers:
         server.kill()
