@@ -1,7 +1,9 @@
 # Notes
 
 ## Open questions
-None.
+1. **Does a failed test count if a clock that was set back times it on the wrong side of a
+   reading?** It's the meter's nearest test in the log, though not within the window by the clock.
+   It spoils the reading, since otherwise a pass would accept one that a faulty meter took.
 
 ## Rules that must always hold
 1. A proving test passes only if the measured voltage is within the source's tolerance of its

@@ -2,14 +2,17 @@
 
 An HTTP service on Postgres that logs the evidence that a conductor was proved dead. A test meter
 posts a proving test on a known live source, then an absence-of-voltage reading, then another test.
-The reading is `provisional` until the second test passes, and then `accepted`. If its window closes
-first it's `failed`, and the site's supervisor is mailed. Safety managers download each site's log
-as CSV. NOTES.md has the open questions and the finer rules.
+The reading is `provisional` until the second test passes, and then `accepted`. It's `failed`, and
+the site's supervisor is mailed, if the meter's nearest test on either side of it fails or isn't
+within the window. Safety managers download each site's log as CSV. NOTES.md has the finer rules.
 
 ## Running it
 `stet release` builds it into out/. It needs Postgres 14 or later, and creates its own tables. Any
 number of copies can share a database. After you restore that or upgrade Postgres, run `analyze`, or
 a long log can take minutes to download instead of seconds.
+
+To upgrade from a build in which a failed test spoiled nothing, stop all of its copies first. One
+that's still running goes by its old rules and can't read the new reasons, and it won't start again.
 
 | Setting | |
 |-|-|
@@ -73,7 +76,21 @@ one with a retry. A retry is never logged again, even if the meter has been give
 day it gets the first entry back, and later it gets 409 `already_done`. A meter should wait for each
 reply before it posts the next, since entries are timed and ordered as they arrive.
 
-A failed reading's `reason` is `no_test_before`, `no_test_after` or `voltage_present`.
+**When a manager leaves, replace each meter's key that they have seen.** Removing them doesn't end
+those keys, and with a copy of one they could still read the site's readings and post as that meter.
+
+**One test can settle about 70,000 of its meter's waiting readings,** in the 30 seconds that a
+request has. That was measured on four cores, with Postgres on the same machine, for a test that
+fails. One that passes can settle about 90,000. Past that the test gets 503 and isn't logged, so
+even a failed one spoils nothing. Test a meter long before it has that many.
+
+| A failed reading's `reason` | Why | When it fails |
+|-|-|-|
+| `voltage_present` | It's above the site's limit. This comes before the others | As it arrives |
+| `no_test_before` | The meter has no test within the window before it | As it arrives |
+| `test_failed_before` | The latest such test, `test_before_id`, failed | As it arrives |
+| `test_failed_after` | The next test, `test_after_id`, was within the window and failed | With that test |
+| `no_test_after` | The meter has no test within the window after it | As the window closes |
 
 Each row of the CSV ends with `site_id`, as it's written in the site's path, and `site`, its name
 when the download began. The CSV puts an apostrophe before text that a spreadsheet would run as a
@@ -89,8 +106,14 @@ statement does. So each one stops at the SQL, where the database's checks and th
 - A reading is judged accepted exactly when it shows no voltage above its limit, and the two tests
   that were found for it passed, are the same meter's, and lie on either side of it within the
   window. One test never stands for both.
-- Otherwise it's judged provisional until its window closes, and failed from then on, or at once if
-  it shows a voltage. No test that's timed after a failure can get it judged accepted.
+- It's judged failed at once if it shows a voltage, which comes before every other reason, or if the
+  test before it is missing or failed, or the one after it failed within the window. Otherwise it's
+  provisional until its window closes, and failed from then on. Each reason is given exactly when
+  it's the first that applies.
+- Whatever the clock said, a reading is never judged accepted by a failed test, nor left waiting by
+  one that its meter took later.
+- No test that's timed after a failure can get a reading judged accepted. That leaves out
+  `test_failed_after`, which stays failed because the database won't change a verdict.
 
 **Proved, of what's saved** (src/proving_tests.stet, src/readings.stet and src/settling.stet):
 - A test is saved with the voltage that the meter sent, and as passed exactly if that fits the
@@ -100,11 +123,13 @@ statement does. So each one stops at the SQL, where the database's checks and th
   that has just been saved. Each new test is tried on every waiting reading that was found for its
   meter, and isn't timed until those have been fetched.
 - Every verdict is handed to the one statement that saves verdicts. That's told to accept a reading
-  only if it's dead and has both of those tests. It's told to fail one only if it shows a voltage,
-  or its window has closed and the test that the reason names is missing or doesn't count.
+  only if it's dead and both of those tests passed within the window. It's told to fail one only for
+  a reason that's true of it and those tests, and to name a second test only if that accepted or
+  spoiled it.
 - The step that saves a verdict asks for the supervisor's mail exactly when that's a failure.
 
-These don't show that a query finds the right rows or locks them, or that no test was overlooked.
+These don't show that a query finds the right rows or locks them, or that the tests that were found
+are the nearest.
 
 **Proved, of keeping sites apart** (src/main.stet and src/access.stet):
 - On every route, a site's settings, managers, sources, meters, tests and readings are only asked
@@ -123,19 +148,21 @@ statement. It doesn't cover the list in `GET /sites`, the background jobs, or a 
 | A test is added | Its result agrees with its source. That source and its meter are its site's |
 | A reading is added | It's provisional, and has its site's limit. Its meter and its tests are its site's |
 | Either is added | No other of its kind from that meter has the same fingerprint, which the server makes from the `Idempotency-Key` and the measurement |
-| A reading is accepted | It showed no voltage, and names a passing test of its meter on each side, within the window |
-| A reading is failed | Its reason is true, by all of the meter's tests that are saved by then |
+| A reading is accepted | It showed no voltage, and names a passing test of its meter on each side, within the window. The meter has no failed test between those, unless the reading is an older build's or another program's |
+| A reading is failed | Its reason is true, by all of the meter's tests that are saved by then. For `no_test_before` and `no_test_after`, it's enough that none passed |
 | A row is changed | No verdict, measurement or site's limit changes. A source can only be retired or put back, and a meter can only change its key |
 | A row is deleted | It isn't a test, a reading, a source or a meter |
 
 **Only tested:**
-- That the queries find a reading's tests and the source that was named, and that a valid request is
-  accepted. A plain model of the spec is compared with each reading, each mail and the downloaded
-  log, over two sites with different limits and changing windows.
+- That the queries find a reading's nearest tests and the source that was named, and that a valid
+  request is accepted. A plain model of the spec is compared with each reading, each mail and the
+  downloaded log, over two sites with different limits and changing windows.
 - That the locks hold: a meter's posts take turns, and the job never fails a reading whose second
   test is logged in time.
 - Failing a reading on time, and queueing and delivering the mail, through crashes and outages.
-- That a retry is logged once, through those and through new keys and long waits.
+- What the mail says, and that a reading which was waiting at the upgrade gets a verdict.
+- That a retry is logged once, through crashes, outages, new keys and long waits, and that neither
+  a retry nor a refused post spoils a reading.
 - That no reply or refusal depends on what another site measured. The gaps in ids do show how many
   entries other sites have.
 - That a downloaded log has each entry once, and every test that its readings name, even while
