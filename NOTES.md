@@ -1,9 +1,9 @@
 # Notes
 
 ## Open questions
-1. **Does a failed test count if a clock that was set back times it on the wrong side of a
-   reading?** It's the meter's nearest test in the log, though not within the window by the clock.
-   It spoils the reading, since otherwise a pass would accept one that a faulty meter took.
+1. **Should a reading that shows a voltage be logged even if its `isolation_id` is unknown?** The
+   ticket says that gets 404 and logs nothing, and it does. But a mistyped id is a slip too: nobody
+   is mailed, and the isolation that was meant stays `dead` until the meter posts again.
 
 ## Rules that must always hold
 1. A proving test passes only if the measured voltage is within the source's tolerance of its
@@ -18,9 +18,15 @@
 4. A reading whose window has closed without both tests is marked failed. A reading that has failed,
    for any reason, is never later accepted.
 5. The site's supervisor is told of every reading that fails.
-6. A key or a manager of one site can never post or read another site's records.
+6. A key or a manager of one site can never post or read another site's records, nor read or change
+   its isolations.
 7. Nothing in the log is lost, recorded twice, or rewritten.
 8. Every test that a downloaded reading names, passed or failed, is in the same file.
+9. An isolation is `dead` when, and only when, it isn't closed, no reading that counts for it showed
+   a voltage, and each point's latest reading is accepted. That holds however meters race, and even
+   if the server was down when its time ran out.
+10. In a downloaded log, each `dead` row has an accepted reading for each of its points in the same
+    file.
 
 ## Other rules
 - A record is timed when it arrives, and a meter can't give a time of its own. That stops
@@ -47,10 +53,11 @@
 - Both edges of a window count, and so do both edges of a tolerance.
 - One pair of tests can bracket any number of readings, and one test can end a bracket and begin the
   next. The two tests needn't use the same source.
-- A post is a retry if its meter has sent the same `Idempotency-Key` with the same measurement. If
-  the meter's key was revoked in between, a retried reading is shown as it is now, and not as it was
-  in the first reply. An entry that was logged before the server kept fingerprints is only
-  recognized for a day, and until its meter's key is revoked.
+- A post is a retry if its meter has sent the same `Idempotency-Key` with the same measurement,
+  which includes a reading's `isolation_id`. If the meter's key was revoked in between, a retried
+  reading is shown as it is now, and not as it was in the first reply. An entry that was logged
+  before the server kept fingerprints is only recognized for a day, and until its meter's key is
+  revoked.
 - A reading keeps the window that its site had when it was taken.
 - A site's `max_dead_volts` is 0 to 50, and 3 unless it's created with another. It applies in either
   polarity, and can't be changed.
@@ -70,7 +77,21 @@
   After a crash it can arrive twice.
 - A download has every entry that was saved before it began. It ends at the last of those, so a
   reading that a test accepts or spoils during a download can still be provisional in that file.
-- A download's last two columns are filled on every row: `site_id`, as it's written in the site's
+  A change of an isolation's status that was still being saved may be left out, though the file has
+  the reading or the test that caused it.
+- Two of a download's columns are filled on every row: `site_id`, as it's written in the site's
   path, and `site`, its name when the download began.
-- Entries, meters and sources are each numbered across all sites. So the gaps in one site's ids show
-  how many the others have added, though not which site did or what they hold.
+- Entries, meters, sources and isolations are each numbered across all sites. So the gaps in one
+  site's ids show how many the others have added, though not which site did or what they hold.
+- An isolation's points are compared exactly, so "L1-E" and "L1-e" can both be points of one.
+- A reading or a test that's timed at exactly `ends_at` is in time.
+- An isolation shows as `closed` as soon as `ends_at` has passed. Its `closed` row is logged within
+  about a second, or when the server is next running, and it then stays closed even if the clock is
+  set back. That row comes before every reading that was too late to count.
+- A manager who closes an isolation after `ends_at` changes nothing: its time ran out, and the
+  supervisor is mailed if it was `unproved`.
+- A closed isolation's points still show each reading's present status, so one that was provisional
+  can become accepted or failed. The mail lists the points that were unproved at `ends_at`.
+- The row for a change of status has the `taken_at` of the reading or the test that caused it.
+- "STOP WORK" begins the subject for every reading that counts and shows a voltage once its isolation
+  has been `dead`, and not just for the first. That holds even if it's closed before the mail goes.
