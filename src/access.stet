@@ -236,3 +236,22 @@ pub fn readings_to_settle(site: Tenant) -> sql.Writable<Readings> { writable<Rea
 pub fn reading_deadlines() -> jobs_sql.Times<Readings, auth.TenantMarker> {
   jobs_sql.times(Readings.whole(), "fails_at", key: "id")
 }
+
+pub type Isolations {}
+
+Isolations is tables.OfTenant {
+  name = "isolation"
+  tenant_column = "site_id"
+  fixed = ["circuit", "permit", "points", "opened_at", "ends_at"]
+}
+
+pub Isolations is row_ids.Table {
+  Key = Int
+  fn column() -> row_ids.Column { Isolations.whole().ids_in("id") }
+}
+
+pub fn managed_isolations(manager: Manager) -> sql.Writable<Isolations> {
+  writable<Isolations>(manager.site)
+}
+
+pub fn isolations_at(site: Tenant) -> sql.Rows<Isolations> { readable<Isolations>(site) }

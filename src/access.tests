@@ -1,7 +1,7 @@
 import server/access_test { Customer }
 import server/scenarios { Reply, TestClient }
 import server/two_worlds
-import ./scenes { Rig, new_key, new_manager, new_meter, new_rig, signed_in, with_server }
+import ./scenes { Rig, feeder, new_key, new_manager, new_meter, new_rig, signed_in, with_server }
 
 with scenarios
 
@@ -13,6 +13,7 @@ fn set_up_site(name: Str) -> Customer {
 
   lost_path = new_meter(manager, rig.site, "{name} lost meter")
   lost = new_key(manager, lost_path)
+  expect manager.post("{rig.site}/isolations", feeder.replace("Feeder", name)).status() == 201
   reading = "\{\"conductor\":\"{name} feeder\",\"measured_volts\":0}"
   _ = (rig.pass(), rig.post("readings", reading), rig.pass(), rig.post("readings", reading))
 

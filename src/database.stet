@@ -351,5 +351,32 @@ pub Migrations is db.Schema {
           execute function accepted_is_unspoiled()
         """,
     ),
+    db.step(
+      "create_isolation",
+      """
+        create table isolation (
+          id bigserial primary key,
+          site_id text not null references site,
+          circuit text not null,
+          permit text,
+          points text[] not null check (cardinality(points) > 0),
+          opened_at timestamptz not null,
+          ends_at timestamptz not null,
+          status text not null default 'unproved'
+            check (status in ('unproved', 'dead', 'live', 'closed')),
+          unique (site_id, id));
+        create index isolation_by_status on isolation (site_id, status, id)
+        """,
+    ),
+    db_rules.on_update(
+      "isolation_is_never_rewritten",
+      "isolation",
+      """
+        (new.id, new.site_id, new.circuit, new.permit, new.points, new.opened_at, new.ends_at)
+        is not distinct from
+        (old.id, old.site_id, old.circuit, old.permit, old.points, old.opened_at, old.ends_at)
+        """,
+    ),
+    db_rules.on_delete("isolation_is_never_deleted", "isolation", "false"),
   ]
 }

@@ -18,6 +18,7 @@ import ./accounts
 import ./alerts
 import ./audit
 import ./database
+import ./isolations
 import ./mailer
 import ./managers
 import ./meters
@@ -78,6 +79,7 @@ fn add_routes(edit router: http.Router<Text>) {
   meters.add_routes(edit router)
   proving_tests.add_routes(edit router)
   readings.add_routes(edit router)
+  isolations.add_routes(edit router)
   audit.add_routes(edit router)
   router.health("/healthz", () => true)
 }

@@ -4,6 +4,7 @@ import codec
 import csv
 import json
 import sql
+import time
 import server/db { Schema }
 import server/scenarios {
   Reply, TestClient, anonymous, as_user, becomes_true, checkpoint, last_as_reply,
@@ -130,6 +131,14 @@ pub fn Rig.tests_of(self, id: Int) -> (Int?, Int?) {
   shown = @meter.get("{@site}/readings/{id}")
   (shown.json_at("test_before_id").to_int(), shown.json_at("test_after_id").to_int())
 }
+
+pub fn time_at(reply: Reply, path: Str) -> Moment {
+  time.parse(reply.text_at(path)) else panic("{path} isn't a time")
+}
+
+// The isolation in the ticket's cases.
+pub const feeder: Str =
+  `{"circuit":"Feeder 4","permit":"PTW-118","points":["L1-E","L2-E","L3-E"],"minutes":60}`
 
 // Returns these columns of a CSV file, with a line of text for each row.
 pub fn columns_of(file: Str, columns: [Str]) -> List<Text> {

@@ -1,13 +1,8 @@
 import tasks
-import time
 import server/scenarios { becomes_true, checkpoint, consistently, kill, move_clock, start, wait }
-import ./scenes { Rig, breaks, new_rig, shortly, signed_in, while_locked, with_server }
+import ./scenes { Rig, breaks, new_rig, shortly, signed_in, time_at, while_locked, with_server }
 
 with scenarios
-
-fn time_at(reply: scenarios.Reply, path: Str) -> Moment {
-  time.parse(reply.text_at(path)) else panic("{path} isn't a time")
-}
 
 test "without a second test, a reading fails as its window closes, and stays failed" {
   with_server(() => {

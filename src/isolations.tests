@@ -1,0 +1,122 @@
+import json
+import server/scenarios
+import server/test_db
+import ./scenes { breaks, feeder, new_manager, new_rig, signed_in, time_at, with_server }
+
+with scenarios
+
+test "an isolation opens unproved, with nulls for each point in the order given" {
+  with_server(() => {
+    admin = signed_in("admin")
+    rig = new_rig(admin, "depot")
+    opened = admin.post("{rig.site}/isolations", feeder.replace("L1-E", "N-E"))
+    expect opened.status() == 201
+    expect ["circuit", "permit", "status"].map(field => opened.text_at(field))
+      == ["Feeder 4", "PTW-118", "unproved"]
+    expect time_at(opened, "ends_at") - time_at(opened, "opened_at") == 1h
+    expect opened.int_at("points.size") == 3
+    for at, name in ["N-E", "L2-E", "L3-E"] {
+      expect opened.json_at("points.{at}")
+        == "\{\"conductor\":\"{name}\",\"reading_id\":null,\"status\":null}"
+    }
+
+    for viewer in [admin, rig.meter] {
+      expect viewer.get("{rig.site}/isolations/{opened.int_at("id")}").body == opened.body
+      expect viewer.get("{rig.site}/isolations").json_at("items.0") == opened.body
+    }
+
+    no_permit = admin.post("{rig.site}/isolations", feeder.replace(`"permit":"PTW-118",`, ""))
+    expect no_permit.json_at("permit") == "null"
+  })
+}
+
+test "isolations are listed newest first, a page at a time" {
+  with_server(() => {
+    admin = signed_in("admin")
+    path = "{scenes.new_site(admin, "depot")}/isolations"
+    for _ in 0..3 { expect admin.post(path, feeder).status() == 201 }
+    first = admin.get("{path}?limit=2&status=unproved")
+    expect (first.int_at("items.0.id"), first.int_at("items.1.id")) == (3, 2)
+    rest = admin.get("{path}?limit=2&status=unproved&after={first.text_at("next")}")
+    expect (rest.int_at("items.size"), rest.int_at("items.0.id")) == (1, 1)
+    expect admin.get("{path}?status=dead").int_at("items.size") == 0
+    expect admin.get("{path}?status=accepted").status() == 400
+  })
+}
+
+fn numbered_points(count: Int) -> Text { json.encode(List.filled_by(count, i => "P{i}")) }
+
+test "an isolation's input has to make sense" {
+  with_server(() => {
+    admin = signed_in("admin")
+    path = "{scenes.new_site(admin, "depot")}/isolations"
+    points = `["L1-E","L2-E","L3-E"]`
+    changes: List<(Str, Text, Int)> = [
+      (points, "[]", 400),
+      (points, numbered_points(1), 201),
+      (points, numbered_points(50), 201),
+      (points, numbered_points(51), 400),
+      ("L3-E", "L1-E", 400),
+      ("L3-E", "L1-e", 201),
+      ("L3-E", " ", 400),
+      ("L3-E", `L3\nE`, 400),
+      ("L3-E", "x".repeat(201), 400),
+      ("Feeder 4", " ", 400),
+      ("PTW-118", "", 400),
+      (`"PTW-118"`, "null", 201),
+      (":60", ":0", 400),
+      (":60", ":1", 201),
+      (":60", ":1440", 201),
+      (":60", ":1441", 400),
+    ]
+    for (usual, given, status) in changes {
+      expect admin.post(path, feeder.replace(usual, given)).status() == status
+    }
+
+    expect test_db.rows("select id from isolation").size == changes.count(change => change.2 == 201)
+  })
+}
+
+test "a point's name is kept exactly, whatever it would mean in an array" {
+  with_server(() => {
+    admin = signed_in("admin")
+    path = "{scenes.new_site(admin, "depot")}/isolations"
+    names: List<Text> = ["NULL", `a,"b"`, `{c}\`, " d "]
+    body = json.object().put("circuit", "Odd").put("points", names).put("minutes", 1).finish()
+    shown = admin.get("{path}/{admin.post(path, body).int_at("id")}")
+    expect List.filled_by(4, at => shown.text_at("points.{at}.conductor")) == names
+  })
+}
+
+test "only a site's managers open its isolations, and no other site sees them" {
+  with_server(() => {
+    (ann, bo) = (new_manager("ann"), new_manager("bo"))
+    (rig, other) = (new_rig(ann, "depot"), new_rig(bo, "yard"))
+    id = ann.post("{rig.site}/isolations", feeder).int_at("id")
+    expect rig.meter.post("{rig.site}/isolations", feeder).status() == 401
+    expect bo.post("{rig.site}/isolations", feeder).status() == 404
+    for outsider in [bo, other.meter] {
+      expect outsider.get("{rig.site}/isolations").status() == 404
+      expect outsider.get("{other.site}/isolations").int_at("items.size") == 0
+      for site in [rig.site, other.site] {
+        expect outsider.get("{site}/isolations/{id}").status() == 404
+      }
+    }
+  })
+}
+
+test "an isolation can't be edited or deleted, even in the database" {
+  with_server(() => {
+    admin = signed_in("admin")
+    path = "{scenes.new_site(admin, "depot")}/isolations"
+    expect admin.post(path, feeder).int_at("id") == 1
+    expect admin.patch("{path}/1", `{"minutes":90}`).status() == 405
+    expect admin.delete("{path}/1").status() == 405
+
+    rule = "isolation_is_never_rewritten"
+    expect breaks(rule, "update isolation set points = points[1:2] where true")
+    expect breaks(rule, "update isolation set permit = null where true")
+    expect breaks(rule, "update isolation set ends_at = ends_at + interval '1 hour' where true")
+    expect breaks("isolation_is_never_deleted", "delete from isolation where true")
+  })
+}
