@@ -255,3 +255,14 @@ pub fn managed_isolations(manager: Manager) -> sql.Writable<Isolations> {
 }
 
 pub fn isolations_at(site: Tenant) -> sql.Rows<Isolations> { readable<Isolations>(site) }
+
+pub type Changes {}
+
+Changes is tables.OfTenant {
+  name = "isolation_change"
+  tenant_column = "site_id"
+}
+
+pub fn changes_at(site: Tenant) -> sql.Rows<Changes> { readable<Changes>(site) }
+
+pub fn changes_to_log(site: Tenant) -> sql.Writable<Changes> { writable<Changes>(site) }

@@ -1,4 +1,4 @@
-// A site's whole log as a CSV file, with its tests and readings in the order that they were taken.
+// A site's whole log as a CSV file, with its entries in the order of their ids.
 import csv
 import error
 import sql { Row }
@@ -22,13 +22,13 @@ pub fn add_routes(edit router: http.Router<Text>) {
   })
 }
 
-// A test leaves a reading's columns empty, and a reading a test's.
+// Each kind of entry leaves the others' columns empty.
 data Line is Row, csv.Csv {
   id: Int,
   taken_at: Moment,
   kind: Text,
-  meter: Text,
-  measured_volts: Volts,
+  meter: Text?,
+  measured_volts: Volts?,
   result: Text,
   source: Text?,
   nominal_volts: Volts?,
@@ -44,6 +44,10 @@ data Line is Row, csv.Csv {
   supervisor_email: Text?,
   site_id: Text,
   site: Text,
+  isolation_id: Int?,
+  circuit: Text?,
+  permit: Text?,
+  points: Text?,
 }
 
 // Returns the line for a file that ends at this entry. A reading that a later test has accepted or
@@ -99,7 +103,8 @@ data Start is Row { end_id: Int, site_name: Text }
 fn start_download(site: Tenant) -> Start {
   row.required(db.one<Start>("""
     select name as site_name, greatest(0, (select max(id) from {access.tests_at(site)}),
-      (select max(id) from {access.readings_at(site)})) as end_id
+      (select max(id) from {access.readings_at(site)}),
+      (select max(id) from {access.changes_at(site)})) as end_id
     from {access.site_of(site)}
     """))
 }
@@ -107,25 +112,33 @@ fn start_download(site: Tenant) -> Start {
 fn lines_after(site: Tenant, last_id: Int, start: Start) -> List<Line> {
   Start { end_id, site_name } = start
   db.all<Line>("""
-    select entry.*, meter.name as meter, meter.site_id, {site_name}::text as site
+    select entry.*, meter.name as meter, {site_name}::text as site, circuit, permit,
+      case when kind = 'isolation' then array_to_string(points, chr(10)) end as points
     from (
       (select proving_test.id, taken_at, 'proving_test' as kind, meter_id, measured_volts,
         case when passed then 'passed' else 'failed' end as result,
         source.name as source, nominal_volts, tolerance_volts,
         null as conductor, null as max_dead_volts, null as window_minutes,
         null as test_before_id, null as test_after_id, null as reason, null as decided_at,
-        null as supervisor_told_at, null as supervisor_email
+        null as supervisor_told_at, null as supervisor_email, proving_test.site_id,
+        null::int8 as isolation_id
       from {access.tests_at(site)} join {access.sources_at(site)} on source.id = source_id
       where proving_test.id > {last_id} and proving_test.id <= {end_id}
       order by proving_test.id limit {batch_size})
       union all
       (select id, taken_at, 'reading', meter_id, measured_volts, status, null, null, null,
         conductor, max_dead_volts, window_minutes, test_before_id, test_after_id, reason, decided_at,
-        told_at, told_email
+        told_at, told_email, site_id, null
       from {access.readings_at(site)}
       where id > {last_id} and id <= {end_id} order by id limit {batch_size})
+      union all
+      (select id, taken_at, 'isolation', null, null, status, null, null, null,
+        null, null, null, null, null, null, null, null, null, site_id, isolation_id
+      from {access.changes_at(site)}
+      where id > {last_id} and id <= {end_id} order by id limit {batch_size})
     ) entry
-    join {access.meters_at(site)} on meter.id = entry.meter_id
+    left join {access.meters_at(site)} on meter.id = entry.meter_id
+    left join {access.isolations_at(site)} on isolation.id = entry.isolation_id
     order by entry.id limit {batch_size}
     """)
 }

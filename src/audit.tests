@@ -2,7 +2,7 @@ import server/scenarios { becomes_true, move_clock, wait }
 import server/tables { Admits }
 import server/test_db
 import ./scenes {
-  Rig, columns_of, download, new_rig, shortly, signed_in, while_locked, with_server,
+  Rig, breaks, columns_of, download, feeder, new_rig, shortly, signed_in, while_locked, with_server,
 }
 
 with scenarios
@@ -51,7 +51,14 @@ test "the log has a site's tests and readings in order, and no other site's" {
   })
 }
 
-test "each row ends with the site's id and its present name" {
+const all_columns: List<Str> = [
+  "id", "taken_at", "kind", "meter", "measured_volts", "result", "source", "nominal_volts",
+  "tolerance_volts", "conductor", "max_dead_volts", "window_minutes", "test_before_id",
+  "test_after_id", "reason", "decided_at", "supervisor_told_at", "supervisor_email", "site_id",
+  "site", "isolation_id", "circuit", "permit", "points",
+]
+
+test "each row has the site's id and its present name" {
   with_server(() => {
     admin = signed_in("admin")
     (rig, _) = (new_rig(admin, "Depot"), new_rig(admin, "yard"))
@@ -59,15 +66,42 @@ test "each row ends with the site's id and its present name" {
     expect admin.patch(rig.site, `{"name":"Depot, North"}`).status() == 200
 
     [header, first, second] = admin.get("{rig.site}/log.csv").body.lines() else panic("2 rows")
-    expect header.trim_prefix("\u{feff}").split(',').list() == [
-      "id", "taken_at", "kind", "meter", "measured_volts", "result", "source", "nominal_volts",
-      "tolerance_volts", "conductor", "max_dead_volts", "window_minutes", "test_before_id",
-      "test_after_id", "reason", "decided_at", "supervisor_told_at", "supervisor_email", "site_id",
-      "site",
-    ]
+    expect header.trim_prefix("\u{feff}").split(',').list() == all_columns
     for line in [first, second] {
-      expect line.ends_with(",{rig.site.trim_prefix("/sites/")},\"Depot, North\"")
+      expect line.ends_with(",{rig.site.trim_prefix("/sites/")},\"Depot, North\",,,,")
     }
+  })
+}
+
+test "opening an isolation is an entry, which has its points one to a line" {
+  with_server(() => {
+    admin = signed_in("admin")
+    (rig, other) = (new_rig(admin, "depot"), new_rig(admin, "yard"))
+    _ = (rig.pass(), admin.post("{other.site}/isolations", feeder))
+    opened_at = admin.post("{rig.site}/isolations", feeder).text_at("opened_at")
+    site_id = rig.site.trim_prefix("/sites/")
+    expect download(admin, rig.site, all_columns)[1]
+      == "3|{opened_at}|isolation|||unproved|||||||||||||{site_id}|depot|2|Feeder 4|PTW-118|"
+        + "L1-E\nL2-E\nL3-E"
+    _ = rig.pass()
+    expect download(admin, rig.site, ["id", "kind", "isolation_id"])
+      == ["1|proving_test|", "3|isolation|2", "4|proving_test|"]
+
+    expect breaks(
+      "change_is_never_rewritten",
+      "update isolation_change set status = 'dead' where true",
+    )
+    expect breaks("change_is_never_deleted", "delete from isolation_change where true")
+  })
+}
+
+test "an isolation's text can't run as a formula, even on a later line of its points" {
+  with_server(() => {
+    admin = signed_in("admin")
+    site = scenes.new_site(admin, "depot")
+    body = `{"circuit":"=A1","permit":"@B2","points":["-Q1","=C3"],"minutes":1}`
+    expect admin.post("{site}/isolations", body).status() == 201
+    expect download(admin, site, ["circuit", "permit", "points"]) == ["'=A1|'@B2|'-Q1\n'=C3"]
   })
 }
 

@@ -378,5 +378,21 @@ pub Migrations is db.Schema {
         """,
     ),
     db_rules.on_delete("isolation_is_never_deleted", "isolation", "false"),
+    db.step(
+      "create_isolation_change",
+      """
+        create table isolation_change (
+          id bigint primary key,
+          site_id text not null references site,
+          isolation_id bigint not null,
+          taken_at timestamptz not null,
+          status text not null check (status in ('unproved', 'dead', 'live', 'closed')),
+          unique (site_id, id),
+          foreign key (site_id, isolation_id) references isolation (site_id, id));
+        create index change_by_isolation on isolation_change (site_id, isolation_id, (-id))
+        """,
+    ),
+    db_rules.on_update("change_is_never_rewritten", "isolation_change", "false"),
+    db_rules.on_delete("change_is_never_deleted", "isolation_change", "false"),
   ]
 }

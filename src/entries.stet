@@ -1,4 +1,5 @@
-// A place in the log, for a proving test or a reading. Each measurement gets just one.
+// A place in the log, for a proving test, a reading or a change of an isolation's status. Each
+// measurement gets just one.
 import error
 import sha256
 import sql { Row }

@@ -10,6 +10,7 @@ import server/verbs { Verbs }
 import ./access { Isolations, Manager, Viewer }
 import ./circuit { Point, Status }
 import ./entries
+import ./isolating
 import ./values { Name, Paging }
 
 pub fn add_routes(edit router: http.Router<Text>) {
@@ -62,6 +63,7 @@ fn open_isolation(manager: Manager, edit tx: Tx, new: NewIsolation) -> Created<S
     values ({new.circuit}, {new.permit}, {new.points}::text[], {entry.taken_at}, {ends_at})
     returning *
     """))
+  isolating.log_opening(edit tx, manager.site, entry, opened.id.value)
   Created(opened.shown())
 }
 

@@ -117,6 +117,14 @@ test "an isolation can't be edited or deleted, even in the database" {
     expect breaks(rule, "update isolation set points = points[1:2] where true")
     expect breaks(rule, "update isolation set permit = null where true")
     expect breaks(rule, "update isolation set ends_at = ends_at + interval '1 hour' where true")
-    expect breaks("isolation_is_never_deleted", "delete from isolation where true")
+
+    // The log's foreign key allows this, since the id is back before the statement ends.
+    expect breaks(
+      "isolation_is_never_deleted",
+      """
+        with gone as (delete from isolation where true returning *)
+        insert into isolation select * from gone
+        """,
+    )
   })
 }
