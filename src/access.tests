@@ -13,7 +13,8 @@ fn set_up_site(name: Str) -> Customer {
 
   lost_path = new_meter(manager, rig.site, "{name} lost meter")
   lost = new_key(manager, lost_path)
-  expect manager.post("{rig.site}/isolations", feeder.replace("Feeder", name)).status() == 201
+  isolation_id = manager.post("{rig.site}/isolations", feeder.replace("Feeder", name)).int_at("id")
+  expect rig.read_on(isolation_id, "L1-E").status() == 201
   reading = "\{\"conductor\":\"{name} feeder\",\"measured_volts\":0}"
   _ = (rig.pass(), rig.post("readings", reading), rig.pass(), rig.post("readings", reading))
 

@@ -128,7 +128,7 @@ fn lines_after(site: Tenant, last_id: Int, start: Start) -> List<Line> {
       union all
       (select id, taken_at, 'reading', meter_id, measured_volts, status, null, null, null,
         conductor, max_dead_volts, window_minutes, test_before_id, test_after_id, reason, decided_at,
-        told_at, told_email, site_id, null
+        told_at, told_email, site_id, isolation_id
       from {access.readings_at(site)}
       where id > {last_id} and id <= {end_id} order by id limit {batch_size})
       union all

@@ -394,5 +394,31 @@ pub Migrations is db.Schema {
     ),
     db_rules.on_update("change_is_never_rewritten", "isolation_change", "false"),
     db_rules.on_delete("change_is_never_deleted", "isolation_change", "false"),
+    // `counts_for` is the isolation that a reading names, unless that was already closed. An older
+    // build would accept such a reading and leave its isolation's status behind.
+    db.step(
+      "add_reading_isolation",
+      """
+        alter table reading add column isolation_id bigint, add column counts_for bigint,
+          add constraint reading_names_its_sites_isolation
+            foreign key (site_id, isolation_id) references isolation (site_id, id) not valid,
+          add constraint reading_counts_for_what_it_names
+            check (counts_for is null or counts_for is not distinct from isolation_id) not valid
+        """,
+    ).block_rollback(),
+    db.step(
+      "validate_reading_isolation",
+      """
+        alter table reading validate constraint reading_names_its_sites_isolation,
+          validate constraint reading_counts_for_what_it_names
+        """,
+    ),
+    db.step(
+      "index_readings_by_point",
+      """
+        create index concurrently if not exists reading_by_point
+          on reading (site_id, counts_for, conductor, (-id)) where counts_for is not null
+        """,
+    ),
   ]
 }

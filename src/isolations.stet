@@ -4,6 +4,7 @@ import json { Json }
 import sql { Row }
 import server/db { Page, Tx }
 import server/http { Created }
+import server/owned { Tenant }
 import server/row
 import server/row_ids { Id }
 import server/verbs { Verbs }
@@ -39,7 +40,6 @@ data Stored is Row {
   opened_at: Moment,
   ends_at: Moment,
   status: Status,
-  points: List<Text>,
 }
 
 data ShownIsolation {
@@ -64,11 +64,11 @@ fn open_isolation(manager: Manager, edit tx: Tx, new: NewIsolation) -> Created<S
     returning *
     """))
   isolating.log_opening(edit tx, manager.site, entry, opened.id.value)
-  Created(opened.shown())
+  Created(opened.shown(edit tx, manager.site))
 }
 
 fn show_isolation(viewer: Viewer, edit tx: Tx, id: Int) -> ShownIsolation {
-  error.found(tx.find<Stored>(access.isolations_at(viewer.site), id)).shown()
+  error.found(tx.find<Stored>(access.isolations_at(viewer.site), id)).shown(edit tx, viewer.site)
 }
 
 data Filter is http.Query { status: Status? = none }
@@ -82,10 +82,10 @@ fn list_isolations(
   var rows = access.isolations_at(viewer.site)
   if filter.status is some(status) { rows = rows.where("status = {status}") }
   page = tx.page<Stored>(rows, "id desc", paging.page())
-  Page { items: page.items.map(stored => stored.shown()), next: page.next }
+  Page { items: page.items.map(stored => stored.shown(edit tx, viewer.site)), next: page.next }
 }
 
-fn Stored.shown(self) -> ShownIsolation {
+fn Stored.shown(self, edit tx: Tx, site: Tenant) -> ShownIsolation {
   ShownIsolation {
     id: @id,
     circuit: @circuit,
@@ -93,6 +93,6 @@ fn Stored.shown(self) -> ShownIsolation {
     opened_at: @opened_at,
     ends_at: @ends_at,
     status: @status,
-    points: @points.map(conductor => Point { conductor, reading_id: none, status: none }),
+    points: isolating.find_points(edit tx, site, @id.value),
   }
 }

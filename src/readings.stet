@@ -25,7 +25,13 @@ pub fn add_routes(edit router: http.Router<Text>) {
   })
 }
 
-data NewReading is Json { conductor: Name, measured_volts: Volts }
+data NewReading is Json { conductor: Name, measured_volts: Volts, isolation_id: Int? }
+
+// No name has a line break, so a conductor's can't pass for an isolation.
+fn NewReading.measurement(self) -> Text {
+  measured = "{@conductor} {@measured_volts}"
+  if @isolation_id is some(id) { "{measured}\n{id}" } else { measured }
+}
 
 data ShownReading is Row {
   id: Id<Readings>,
@@ -33,6 +39,7 @@ data ShownReading is Row {
   taken_at: Moment,
   conductor: Text,
   measured_volts: Volts,
+  isolation_id: Int?,
   closes_at: Moment,
   status: Status,
   reason: Reason?,
@@ -47,7 +54,7 @@ ShownReading is Json { writes_null = true }
 fn post_reading(meter: Meter, edit tx: Tx, sent: Sent, new: NewReading) -> Created<ShownReading> {
   claim before add_reading(_, _, added, _) { added == new }
 
-  fingerprint = sent.fingerprint("{new.conductor} {new.measured_volts}")
+  fingerprint = sent.fingerprint(new.measurement())
   first = tx.one<ShownReading>(
     "select * from {access.readings_of(meter)} where fingerprint = {fingerprint}"
   ) else return Created(add_reading(meter, edit tx, new, fingerprint))
@@ -59,6 +66,8 @@ fn post_reading(meter: Meter, edit tx: Tx, sent: Sent, new: NewReading) -> Creat
 data FirstRow is Row {
   reading: Reading,
   conductor: Text,
+  isolation_id: Int?,
+  counts_for: Int?,
   closes_at: Moment,
   fails_at: Moment,
   test_before_id: Int?,
@@ -77,6 +86,7 @@ fn add_reading(
     saved.reading.meter_id == meter.id
       and saved.reading.measured_volts == new.measured_volts
       and saved.conductor == new.conductor
+      and saved.isolation_id == new.isolation_id
       and saved.closes_at == saved.reading.closes_at()
       and saved.fails_at == saved.reading.fails_at()
   }
@@ -109,6 +119,12 @@ fn add_reading(
   // So one that can never be accepted doesn't wait for its window to close.
   claim if succeeds { settling.settle returned _ }
 
+  if new.isolation_id is some(id) {
+    _ = error.found(
+      tx.one<Int>("select id from {access.isolations_at(meter.site)} where id = {id}")
+    )
+  }
+
   site = row.required(tx.one<Site>("select * from {access.site_of(meter.site)}"))
   entry = entries.next(edit tx)
   reading = Reading {
@@ -124,6 +140,8 @@ fn add_reading(
   tx.insert(access.readings_of(meter), FirstRow {
     reading,
     conductor: new.conductor,
+    isolation_id: new.isolation_id,
+    counts_for: new.isolation_id,
     closes_at: reading.closes_at(),
     fails_at: reading.fails_at(),
     test_before_id: before?.id,

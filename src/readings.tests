@@ -1,6 +1,7 @@
 import tasks
 import server/scenarios { move_clock }
-import ./scenes { Rig, breaks, new_rig, signed_in, with_server }
+import server/test_db
+import ./scenes { Rig, breaks, download, feeder, new_job, new_rig, signed_in, with_server }
 
 with scenarios
 
@@ -220,3 +221,70 @@ test "the database refuses to accept a reading without its tests, or to rewrite 
     )
   })
 }
+
+// ## Readings that name an isolation
+
+test "a point shows its latest reading, from any meter, and one that's on no point is still logged" {
+  with_server(() => {
+    job = new_job(signed_in("admin"))
+    _ = (job.a.pass(), job.read(job.a, ["L1-E"]), job.b.pass())
+    move_clock(1m)
+    second = job.read(job.a, ["L2-E"])[0]
+    _ = job.a.pass()
+    move_clock(-30s)
+    first = job.read(job.b, ["L1-E"])[0]
+    for stray in ["L3-e", "L3-E "] {
+      expect job.a.read_on(job.id, stray).int_at("isolation_id") == job.id
+    }
+
+    unnamed = job.a.post("readings", `{"conductor":"L3-E","measured_volts":0}`)
+    expect unnamed.json_at("isolation_id") == "null"
+    another = job.manager.post("{job.a.site}/isolations", feeder).int_at("id")
+    expect job.a.read_on(another, "L3-E").status() == 201
+
+    expect job.points() == "provisional accepted null"
+    expect job.points("reading_id") == "{first} {second} null"
+    log = download(job.manager, job.a.site, [
+      "conductor", "isolation_id", "circuit", "permit", "points",
+    ])
+    expect log[8..10] == ["L3-E |1|Feeder 4|PTW-118|", "L3-E||||"]
+  })
+}
+
+test "a reading that names an unknown isolation, or another site's, gets 404 and isn't logged" {
+  with_server(() => {
+    job = new_job(signed_in("admin"))
+    other = new_rig(job.manager, "yard")
+    theirs = other.read_on(job.id, "L1-E", 230)
+    expect theirs.status() == 404
+    for id in [job.id + 1, 0, -1, Int.max_value()] {
+      unknown = other.read_on(id, "L1-E", 230)
+      expect (unknown.status(), unknown.body) == (404, theirs.body)
+    }
+
+    expect test_db.rows("select id from reading").is_empty()
+  })
+}
+
+test "a reading is only a retry if it names the same isolation" {
+  with_server(() => {
+    var job = new_job(signed_in("admin"))
+    another = job.manager.post("{job.a.site}/isolations", feeder).int_at("id")
+    first = job.a.read_on(job.id, "L1-E", key: "k").int_at("id")
+    expect job.a.read_on(another, "L1-E", key: "k").status() == 409
+
+    // Revoking the key makes the library forget, so that only the fingerprint can tell.
+    for at, body in [`,"isolation_id":1}`, `,"isolation_id":2}`, "}", `,"isolation_id":null}`] {
+      expect job.manager.delete("{job.a.site}/meters/1/key").status() == 204
+      job.a.meter = scenes.new_key(job.manager, "{job.a.site}/meters/1")
+      again = job.a.post("readings", `{"conductor":"L1-E","measured_volts":0.2` + body, "k")
+      expect (again.int_at("id") == first) == (at == 0)
+    }
+
+    expect test_db.rows("select id from reading").size == 3
+  })
+}
+
+// An older build's fingerprints were made from these words.
+expect NewReading { conductor: "L1", measured_volts: 0.2, isolation_id: none }.measurement()
+  == "L1 0.200"

@@ -140,6 +140,44 @@ pub fn time_at(reply: Reply, path: Str) -> Moment {
 pub const feeder: Str =
   `{"circuit":"Feeder 4","permit":"PTW-118","points":["L1-E","L2-E","L3-E"],"minutes":60}`
 
+// A site with one such isolation, and three meters that have never been tested.
+pub data Job { manager: TestClient, id: Int, a: Rig, b: Rig, c: Rig }
+
+pub fn new_job(manager: TestClient, minutes: Int = 60) -> Job {
+  a = new_rig(manager, "depot")
+  [b, c] = ["B", "C"].map(name => Rig {
+    ..a,
+    meter: new_key(manager, new_meter(manager, a.site, name)),
+  }) else panic("there are two")
+
+  id = manager.post("{a.site}/isolations", feeder.replace(":60", ":{minutes}")).int_at("id")
+  Job { manager, id, a, b, c }
+}
+
+pub fn Rig.read_on(
+  self,
+  isolation_id: Int,
+  conductor: Str,
+  volts: Volts = 0.2,
+  key: Str? = none,
+) -> Reply {
+  body = json.object().put("conductor", conductor).put("measured_volts", volts)
+  @post("readings", body.put("isolation_id", isolation_id).finish(), key)
+}
+
+// Returns the ids of a dead reading on each of these conductors.
+pub fn Job.read(self, rig: Rig, conductors: [Str] = ["L1-E", "L2-E", "L3-E"]) -> List<Int> {
+  conductors.map(conductor => rig.read_on(@id, conductor).int_at("id"))
+}
+
+pub fn Job.path(self) -> Text { "{@a.site}/isolations/{@id}" }
+
+// Returns one field of each of the isolation's points, such as "accepted accepted null".
+pub fn Job.points(self, field: Str = "status") -> Text {
+  shown = @manager.get(@path())
+  List.filled_by(3, at => copy shown.json_at("points.{at}.{field}").trim_chars("\"")).join(" ")
+}
+
 // Returns these columns of a CSV file, with a line of text for each row.
 pub fn columns_of(file: Str, columns: [Str]) -> List<Text> {
   var reader = csv.named_reader(file, ','), lines = List<Text>()
