@@ -256,6 +256,8 @@ pub fn managed_isolations(manager: Manager) -> sql.Writable<Isolations> {
 
 pub fn isolations_at(site: Tenant) -> sql.Rows<Isolations> { readable<Isolations>(site) }
 
+pub fn isolations_to_change(site: Tenant) -> sql.Writable<Isolations> { writable<Isolations>(site) }
+
 pub type Changes {}
 
 Changes is tables.OfTenant {

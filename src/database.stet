@@ -420,5 +420,12 @@ pub Migrations is db.Schema {
           on reading (site_id, counts_for, conductor, (-id)) where counts_for is not null
         """,
     ),
+    db.step(
+      "index_live_readings",
+      """
+        create index concurrently if not exists voltage_by_isolation
+          on reading (site_id, counts_for) where counts_for is not null and reason = 'voltage_present'
+        """,
+    ),
   ]
 }

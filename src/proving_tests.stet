@@ -7,6 +7,7 @@ import server/http { Created }
 import server/verbs { Verbs }
 import ./access { Meter, Tests }
 import ./entries { Entry, Fingerprint, Sent }
+import ./isolating
 import ./settling
 import ./sources { Source }
 import ./values { Volts }
@@ -87,7 +88,8 @@ fn add_test(meter: Meter, edit tx: Tx, new: NewTest, fingerprint: Fingerprint) -
   passed = voltage.passes(new.measured_volts, source.nominal_volts, source.tolerance_volts)
 
   waiting = settling.lock_awaiting_test(edit tx, meter)
-  Entry { id, taken_at } = entries.next(edit tx)
+  turn = isolating.take_turn(edit tx, meter.site, waiting.filter_map(pending => pending.counts_for))
+  Entry { id, taken_at } = turn.entry
   added = ProvingTest {
     id,
     meter_id: meter.id,
@@ -105,6 +107,7 @@ fn add_test(meter: Meter, edit tx: Tx, new: NewTest, fingerprint: Fingerprint) -
     settling.settle(edit tx, meter.site, pending, after, taken_at)
   }
 
+  isolating.end_turn(edit tx, meter.site, turn)
   added
 }
 

@@ -9,6 +9,7 @@ import server/row_ids { Id }
 import server/verbs { Verbs }
 import ./access { Meter, Readings, Viewer }
 import ./entries { Fingerprint, Sent }
+import ./isolating
 import ./settling { Status }
 import ./sites { Site }
 import ./values { Name, Paging, Volts }
@@ -119,14 +120,10 @@ fn add_reading(
   // So one that can never be accepted doesn't wait for its window to close.
   claim if succeeds { settling.settle returned _ }
 
-  if new.isolation_id is some(id) {
-    _ = error.found(
-      tx.one<Int>("select id from {access.isolations_at(meter.site)} where id = {id}")
-    )
-  }
-
+  named = find_isolations(edit tx, meter, new.isolation_id)
   site = row.required(tx.one<Site>("select * from {access.site_of(meter.site)}"))
-  entry = entries.next(edit tx)
+  turn = isolating.take_turn(edit tx, meter.site, named)
+  (entry, counts_for) = (turn.entry, turn.open.first()?.id)
   reading = Reading {
     id: entry.id,
     meter_id: meter.id,
@@ -141,7 +138,7 @@ fn add_reading(
     reading,
     conductor: new.conductor,
     isolation_id: new.isolation_id,
-    counts_for: new.isolation_id,
+    counts_for,
     closes_at: reading.closes_at(),
     fails_at: reading.fails_at(),
     test_before_id: before?.id,
@@ -149,8 +146,17 @@ fn add_reading(
     heeds_failed_tests: true,
   })
 
-  settling.settle(edit tx, meter.site, settling.Pending { reading, before }, none, entry.taken_at)
+  pending = settling.Pending { reading, before, counts_for }
+  settling.settle(edit tx, meter.site, pending, none, entry.taken_at)
+  isolating.end_turn(edit tx, meter.site, turn)
   row.required(tx.find<ShownReading>(access.readings_of(meter), reading.id))
+}
+
+// Returns the id of the isolation that a reading names, if it names one.
+fn find_isolations(edit tx: Tx, meter: Meter, named: Int?) -> List<Int> {
+  id = named else return []
+  _ = error.found(tx.one<Int>("select id from {access.isolations_at(meter.site)} where id = {id}"))
+  [id]
 }
 
 // The meter's latest test goes by the log's order, which holds even if the clock was set back. If

@@ -170,6 +170,17 @@ pub fn Job.read(self, rig: Rig, conductors: [Str] = ["L1-E", "L2-E", "L3-E"]) ->
   conductors.map(conductor => rig.read_on(@id, conductor).int_at("id"))
 }
 
+pub fn Job.prove_it(self, rig: Rig) { _ = (rig.pass(), @read(rig), rig.pass()) }
+
+pub fn Job.status(self) -> Text { @manager.get(@path()).text_at("status") }
+
+// Returns the statuses in the isolation's rows of the log.
+pub fn Job.history(self) -> Text {
+  download(@manager, @a.site, ["kind", "isolation_id", "result"])
+    .filter_map(line => line.strip_prefix("isolation|{@id}|").map(status => copy status))
+    .join(" ")
+}
+
 pub fn Job.path(self) -> Text { "{@a.site}/isolations/{@id}" }
 
 // Returns one field of each of the isolation's points, such as "accepted accepted null".

@@ -12,8 +12,9 @@ pub type Status = provisional | accepted | failed
 pub Status is Json
 pub Status is Row
 
-// A provisional reading whose row this transaction has locked, and the test before it.
-pub data Pending { reading: Reading, before: Test? }
+// A provisional reading whose row this transaction has locked, the test before it, and the
+// isolation that it counts for.
+pub data Pending { reading: Reading, before: Test?, counts_for: Int? }
 
 // Returns the readings that the meter's next test would settle. Only an older build left one
 // waiting with no first test, and the job fails that.
@@ -25,7 +26,7 @@ pub fn lock_awaiting_test(edit tx: Tx, meter: Meter) -> List<Pending> {
   lock_pending(edit tx, meter.site, access.readings_of(meter).where("test_before_id is not null"))
 }
 
-data Stored is Row { reading: Reading, test_before_id: Int? }
+data Stored is Row { reading: Reading, test_before_id: Int?, counts_for: Int? }
 
 fn lock_pending(edit tx: Tx, site: Tenant, rows: sql.Writable<Readings>) -> List<Pending> {
   // Every row that was locked is returned as it's stored, with the stored test that it names.
@@ -34,6 +35,7 @@ fn lock_pending(edit tx: Tx, site: Tenant, rows: sql.Writable<Readings>) -> List
       result.size == stored.size and every at in 0..stored.size {
         result[at].reading == stored[at].reading
           and result[at].before?.id == stored[at].test_before_id
+          and result[at].counts_for == stored[at].counts_for
       }
     }
   }
@@ -55,6 +57,7 @@ fn lock_pending(edit tx: Tx, site: Tenant, rows: sql.Writable<Readings>) -> List
   locked.map(stored => Pending {
     reading: stored.reading,
     before: stored.test_before_id.map(id => tests.get(id) else panic("it has a foreign key")),
+    counts_for: stored.counts_for,
   })
 }
 
