@@ -13,7 +13,7 @@ limits src/main.stet
 
   // The proof that keeps sites apart can't see a way round a table's owner, so there's none but these.
   only src/access may use owned.owner_by_row_in
-  only src/settling may use jobs_sql.Times.when_due_as_owner
+  only src/settling, src/isolating may use jobs_sql.Times.when_due_as_owner
   only src/managers may use members_sql.member_names
   only src/meters may use api_keys_sql.device_key_rights, api_keys_sql.revoke_device_keys
   nobody may use owned.Whole.for_staff, other opt-outs

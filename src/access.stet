@@ -258,6 +258,10 @@ pub fn isolations_at(site: Tenant) -> sql.Rows<Isolations> { readable<Isolations
 
 pub fn isolations_to_change(site: Tenant) -> sql.Writable<Isolations> { writable<Isolations>(site) }
 
+pub fn isolation_deadlines() -> jobs_sql.Times<Isolations, auth.TenantMarker> {
+  jobs_sql.times(Isolations.whole(), "due_at", key: "id")
+}
+
 pub type Changes {}
 
 Changes is tables.OfTenant {

@@ -27,6 +27,32 @@ pub fn judge(evidence: Evidence) -> Status {
 
 fn Point.is_proved(self) -> Bool { @status == some(:accepted) }
 
+// What's timed at `ends_at` itself is still in time.
+pub fn has_run_out(ends_at: Moment, now: Moment) -> Bool {
+  claim result == (now.micros() > ends_at.micros())
+
+  now > ends_at
+}
+
+// When the job is to close the isolation.
+pub fn due_at(ends_at: Moment) -> Moment {
+  claim every now: Moment {
+    if has_run_out(ends_at, now) { now >= result }
+  }
+
+  claim result >= ends_at
+
+  ends_at + 1us
+}
+
+// The status to show for one that's saved with this status. It doesn't wait for the job.
+pub fn Status.as_of(self, ends_at: Moment, now: Moment) -> Status {
+  claim (result == :closed) == (self == :closed or now.micros() > ends_at.micros())
+  claim result == :closed or result == self
+
+  if has_run_out(ends_at, now) { :closed } else { self }
+}
+
 // ## The ticket's words, which share no code with the rule
 
 pub spec fn proves_dead(evidence: Evidence) -> Bool {

@@ -13,3 +13,10 @@ test "nine accepted readings of ten prove nothing" {
 }
 
 expect judge(with_points([])) == :unproved
+
+test "an isolation is closed once its last moment has passed" {
+  (status, ends_at) = (each(Status.all), Moment.from_seconds(1_800_000_000))
+  expect status.as_of(ends_at, ends_at) == status
+  expect status.as_of(ends_at, ends_at + 1us) == :closed
+  expect due_at(ends_at) == ends_at + 1us
+}

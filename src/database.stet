@@ -427,5 +427,18 @@ pub Migrations is db.Schema {
           on reading (site_id, counts_for) where counts_for is not null and reason = 'voltage_present'
         """,
     ),
+    db.step(
+      "add_isolation_deadline",
+      """
+        alter table isolation
+          add column due_at timestamptz check ((due_at is null) = (status = 'closed'));
+        create index isolation_by_deadline on isolation (due_at, id) where due_at is not null
+        """,
+    ),
+    db_rules.on_update(
+      "closed_is_final",
+      "isolation",
+      "old.status <> 'closed' or new.status = 'closed'",
+    ),
   ]
 }

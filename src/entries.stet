@@ -18,6 +18,9 @@ pub fn next(edit tx: Tx) -> Entry {
   )
 }
 
+// The time that an entry would have.
+pub fn now(edit tx: Tx) -> Moment { row.required(tx.one<Moment>("select clock_timestamp()")) }
+
 // ## Retries
 // A first test that was logged again could pass for the second. The library answers most retries
 // itself, but it forgets them after a day, or when the meter's key is revoked. So an entry's row

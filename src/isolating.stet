@@ -18,7 +18,7 @@ pub fn log_opening(edit tx: Tx, site: Tenant, entry: Entry, isolation_id: Int) {
 }
 
 // An isolation that isn't closed, and whose row this transaction has locked.
-pub data Open is Row { id: Int, status: Status }
+pub data Open is Row { id: Int, ends_at: Moment, status: Status }
 
 // A place in the log, and the isolations that what's logged there can change.
 pub data Turn { entry: Entry, open: List<Open> }
@@ -26,14 +26,22 @@ pub data Turn { entry: Entry, open: List<Open> }
 // Call this once the meter and its waiting readings are locked, since all posts have to take their
 // locks in the same order.
 pub fn take_turn(edit tx: Tx, site: Tenant, isolation_ids: [Int]) -> Turn {
-  open = lock_open(edit tx, site, isolation_ids)
-  Turn { entry: entries.next(edit tx), open }
+  var open = lock_open(edit tx, site, isolation_ids)
+
+  // One that has run out is closed here, if the job hasn't got to it. That takes the place, so its
+  // row comes before whatever was too late for it.
+  loop {
+    entry = entries.next(edit tx)
+    at = open.find_where(isolation => circuit.has_run_out(isolation.ends_at, entry.taken_at))
+      else return Turn { entry, open }
+    run_out(edit tx, site, open.remove(at), entry.id)
+  }
 }
 
 fn lock_open(edit tx: Tx, site: Tenant, ids: [Int]) -> List<Open> {
   if ids.is_empty() { return [] }
   tx.all<Open>("""
-    select id, status from {access.isolations_to_change(site)}
+    select id, ends_at, status from {access.isolations_to_change(site)}
     where id = any({ids}) and status <> 'closed' order by id for no key update
     """)
 }
@@ -50,10 +58,36 @@ fn rejudge(edit tx: Tx, site: Tenant, isolation: Open, now: Moment) {
   save(edit tx, site, Change { entry, isolation_id: isolation.id, status })
 }
 
+// A manager's closing. It does nothing to one that's closed already.
+pub fn close(edit tx: Tx, site: Tenant, id: Int) {
+  turn = take_turn(edit tx, site, [id])
+  for isolation in turn.open {
+    save(edit tx, site, Change { entry: turn.entry, isolation_id: isolation.id, status: :closed })
+  }
+}
+
+// Closes each isolation whose time runs out, until the server stops.
+pub fn close_on_time() { access.isolation_deadlines().when_due_as_owner(close_if_due) }
+
+fn close_if_due(site: Tenant, edit tx: Tx, key: Str) {
+  for isolation in lock_open(edit tx, site, [key.to_int() else panic("an id is a number")]) {
+    entry = entries.next(edit tx)
+    if circuit.has_run_out(isolation.ends_at, entry.taken_at) {
+      run_out(edit tx, site, isolation, entry.id)
+    }
+  }
+}
+
+fn run_out(edit tx: Tx, site: Tenant, isolation: Open, entry_id: Int) {
+  entry = Entry { id: entry_id, taken_at: isolation.ends_at }
+  save(edit tx, site, Change { entry, isolation_id: isolation.id, status: :closed })
+}
+
 fn save(edit tx: Tx, site: Tenant, change: Change) {
   tx.insert(access.changes_to_log(site), change)
   tx.must_change("""
-    update {access.isolations_to_change(site)} set status = {change.status}
+    update {access.isolations_to_change(site)}
+    set status = {change.status}, due_at = case when {change.status != :closed} then due_at end
     where id = {change.isolation_id}
     """)
 }

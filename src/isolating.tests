@@ -1,6 +1,6 @@
 import tasks
-import server/scenarios { becomes_true, checkpoint, move_clock, wait }
-import ./scenes { Job, download, feeder, new_job, signed_in, with_server }
+import server/scenarios { becomes_true, checkpoint, kill, move_clock, start, wait }
+import ./scenes { Job, breaks, download, feeder, new_job, signed_in, with_server }
 
 with scenarios
 
@@ -110,5 +110,118 @@ test "two meters that pass at the same moment make an isolation dead once" {
     share_points(job)
     _ = simulate(only: [], () => tasks.all(() => job.a.pass(), () => job.b.pass()))
     expect job.status() == "dead" and job.history() == "unproved dead"
+  })
+}
+
+// ## Closing
+
+test "a manager closes an isolation once, and a later reading is logged but doesn't count" {
+  with_server(() => {
+    job = new_job(signed_in("admin"))
+    job.prove_it(job.a)
+    ids = job.points("reading_id")
+    for _ in 0..2 {
+      closed = job.close()
+      expect (closed.status(), closed.text_at("status")) == (200, "closed")
+      expect closed.body == job.a.meter.get(job.path()).body
+    }
+
+    late = job.a.read_on(job.id, "L2-E", 230)
+    expect (late.int_at("isolation_id"), late.text_at("reason")) == (job.id, "voltage_present")
+    expect (job.points(), job.points("reading_id")) == ("accepted accepted accepted", ids)
+    expect download(job.manager, job.a.site, ["conductor", "isolation_id"]).last() == "L2-E|1"
+
+    move_clock(1h)
+    wait(2s)
+    expect job.status() == "closed" and job.history() == "unproved dead closed"
+    expect breaks(
+      "closed_is_final",
+      "update isolation set status = 'dead', due_at = ends_at where true",
+    )
+  })
+}
+
+fn Job.has_closed_at_its_end(self) -> Bool {
+  download(@manager, @a.site, ["result", "taken_at"])
+    .has("closed|{@manager.get(@path()).text_at("ends_at")}")
+}
+
+test "an isolation closes as its time runs out, and for good" {
+  with_server(() => {
+    job = new_job(signed_in("admin"), minutes: 1)
+    _ = (job.a.pass(), job.read(job.a, ["L1-E"]), job.a.pass(), job.read(job.a, ["L2-E"]))
+    move_clock(55s)
+    wait(2s)
+    expect job.status() == "unproved"
+    expect becomes_true(5s, () => job.has_closed_at_its_end())
+
+    move_clock(30s)
+    _ = job.a.pass()
+    expect (job.status(), job.points()) == ("closed", "accepted accepted null")
+
+    move_clock(-1m)
+    job.prove_it(job.a)
+    expect (job.status(), job.points()) == ("closed", "accepted accepted null")
+    expect job.history() == "unproved closed"
+  })
+}
+
+// Lets the isolation's time run out, and keeps the job from finding it.
+fn Job.run_out_unnoticed(self) {
+  expect not breaks("", "update isolation set due_at = due_at + interval '1 day' where true")
+  move_clock(1m)
+}
+
+test "an isolation shows as closed before the job has got to it" {
+  with_server(() => {
+    job = new_job(signed_in("admin"), minutes: 1)
+    job.prove_it(job.a)
+    listed = List.filled_by(2, round => {
+      if round == 1 { job.run_out_unnoticed() }
+      Status.all.filter(status => {
+        job.manager.get("{job.a.site}/isolations?status={status}").int_at("items.size") == 1
+      })
+    })
+
+    expect listed == [[:dead], [:closed]]
+    expect job.status() == "closed" and job.history() == "unproved dead"
+    expect job.manager.get("{job.a.site}/isolations").text_at("items.0.status") == "closed"
+  })
+}
+
+test "whatever gets to an isolation that has run out before the job does, it's too late" {
+  with_server(() => {
+    job = new_job(signed_in("admin"), minutes: 1)
+    (_, ids) = (job.a.pass(), job.read(job.a))
+    job.run_out_unnoticed()
+    late: List<Text> = match each("pass", "voltage", "close") {
+      "pass" => ["{job.a.pass()}"]
+      "voltage" => [job.b.read_on(job.id, "L1-E", 230).json_at("id")]
+      else => {
+        expect job.close().status() == 200
+        []
+      }
+    }
+
+    expect job.history() == "unproved closed" and job.has_closed_at_its_end()
+    expect job.points("reading_id") == ids.map(id => "{id}").join(" ")
+    expect download(job.manager, job.a.site, ["kind"])[5] == "isolation"
+    expect download(job.manager, job.a.site, ["id"])[6..] == late
+  })
+}
+
+test "an isolation whose time runs out while the server is off is never dead afterward" {
+  with_server(() => {
+    job = new_job(signed_in("admin"), minutes: 1)
+    _ = (job.a.pass(), job.read(job.a))
+    was_dead = each(true, false)
+    if was_dead { _ = job.a.pass() }
+    kill()
+    wait(2m)
+    start([])
+    expect job.status() == "closed"
+    _ = job.a.pass()
+    expect becomes_true(5s, () => job.has_closed_at_its_end())
+    expect job.history() == if was_dead { "unproved dead closed" } else { "unproved closed" }
   })
 }

@@ -20,6 +20,7 @@ pub fn add_routes(edit router: http.Router<Text>) {
     group.change("POST /sites/:site/isolations", open_isolation)
   })
 
+  router.change("POST /sites/:site/isolations/:id/close", close_isolation)
   router.with(access.for_viewers, group => {
     group.query("GET /sites/:site/isolations", list_isolations)
     group.query("GET /sites/:site/isolations/:id", show_isolation)
@@ -59,16 +60,29 @@ fn open_isolation(manager: Manager, edit tx: Tx, new: NewIsolation) -> Created<S
   entry = entries.next(edit tx)
   ends_at = entry.taken_at + 1m * new.minutes
   opened = row.required(tx.execute_one<Stored>("""
-    insert into {access.managed_isolations(manager)} (circuit, permit, points, opened_at, ends_at)
-    values ({new.circuit}, {new.permit}, {new.points}::text[], {entry.taken_at}, {ends_at})
+    insert into {access.managed_isolations(manager)}
+      (circuit, permit, points, opened_at, ends_at, due_at)
+    values ({new.circuit}, {new.permit}, {new.points}::text[], {entry.taken_at}, {ends_at},
+      {circuit.due_at(ends_at)})
     returning *
     """))
   isolating.log_opening(edit tx, manager.site, entry, opened.id.value)
-  Created(opened.shown(edit tx, manager.site))
+  Created(opened.shown(edit tx, manager.site, entry.taken_at))
+}
+
+fn close_isolation(manager: Manager, edit tx: Tx, id: Int) -> ShownIsolation {
+  isolating.close(edit tx, manager.site, id)
+  find_shown(edit tx, manager.site, id)
 }
 
 fn show_isolation(viewer: Viewer, edit tx: Tx, id: Int) -> ShownIsolation {
-  error.found(tx.find<Stored>(access.isolations_at(viewer.site), id)).shown(edit tx, viewer.site)
+  find_shown(edit tx, viewer.site, id)
+}
+
+fn find_shown(edit tx: Tx, site: Tenant, id: Int) -> ShownIsolation {
+  stored = error.found(tx.find<Stored>(access.isolations_at(site), id))
+  now = entries.now(edit tx)
+  stored.shown(edit tx, site, now)
 }
 
 data Filter is http.Query { status: Status? = none }
@@ -79,20 +93,27 @@ fn list_isolations(
   filter: Filter,
   paging: Paging,
 ) -> Page<ShownIsolation> {
+  now = entries.now(edit tx)
   var rows = access.isolations_at(viewer.site)
-  if filter.status is some(status) { rows = rows.where("status = {status}") }
+  if filter.status is some(status) {
+    rows = rows.where(match status {
+      :closed => "status = 'closed' or ends_at < {now}"
+      :unproved | :dead | :live => "status = {status} and ends_at >= {now}"
+    })
+  }
+
   page = tx.page<Stored>(rows, "id desc", paging.page())
-  Page { items: page.items.map(stored => stored.shown(edit tx, viewer.site)), next: page.next }
+  Page { items: page.items.map(stored => stored.shown(edit tx, viewer.site, now)), next: page.next }
 }
 
-fn Stored.shown(self, edit tx: Tx, site: Tenant) -> ShownIsolation {
+fn Stored.shown(self, edit tx: Tx, site: Tenant, now: Moment) -> ShownIsolation {
   ShownIsolation {
     id: @id,
     circuit: @circuit,
     permit: @permit,
     opened_at: @opened_at,
     ends_at: @ends_at,
-    status: @status,
+    status: @status.as_of(@ends_at, now),
     points: isolating.find_points(edit tx, site, @id.value),
   }
 }

@@ -88,13 +88,20 @@ test "a point's name is kept exactly, whatever it would mean in an array" {
   })
 }
 
-test "only a site's managers open its isolations, and no other site sees them" {
+test "only a site's managers open or close its isolations, and no other site sees them" {
   with_server(() => {
     (ann, bo) = (new_manager("ann"), new_manager("bo"))
     (rig, other) = (new_rig(ann, "depot"), new_rig(bo, "yard"))
     id = ann.post("{rig.site}/isolations", feeder).int_at("id")
     expect rig.meter.post("{rig.site}/isolations", feeder).status() == 401
     expect bo.post("{rig.site}/isolations", feeder).status() == 404
+    expect rig.meter.post("{rig.site}/isolations/{id}/close", "").status() == 401
+    for site in [rig.site, other.site] {
+      expect bo.post("{site}/isolations/{id}/close", "").status() == 404
+    }
+
+    expect ann.post("{rig.site}/isolations/{id + 1}/close", "").status() == 404
+    expect ann.get("{rig.site}/isolations/{id}").text_at("status") == "unproved"
     for outsider in [bo, other.meter] {
       expect outsider.get("{rig.site}/isolations").status() == 404
       expect outsider.get("{other.site}/isolations").int_at("items.size") == 0

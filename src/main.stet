@@ -18,6 +18,7 @@ import ./accounts
 import ./alerts
 import ./audit
 import ./database
+import ./isolating
 import ./isolations
 import ./mailer
 import ./managers
@@ -84,10 +85,11 @@ fn add_routes(edit router: http.Router<Text>) {
   router.health("/healthz", () => true)
 }
 
-// These work for no caller, but for the site of the reading that's due or has failed.
+// These work for no caller, but for the site of the row that's due or the mail that's queued.
 fn add_jobs(edit router: http.Router<Text>, sender: smtp.Address) {
   router.background(() => accounts.mail_codes(sender))
   router.background(settling.close_windows)
+  router.background(isolating.close_on_time)
   router.background(() => alerts.send_queued(sender))
 }
 

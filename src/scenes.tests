@@ -172,6 +172,8 @@ pub fn Job.read(self, rig: Rig, conductors: [Str] = ["L1-E", "L2-E", "L3-E"]) ->
 
 pub fn Job.prove_it(self, rig: Rig) { _ = (rig.pass(), @read(rig), rig.pass()) }
 
+pub fn Job.close(self) -> Reply { @manager.post("{@path()}/close", "") }
+
 pub fn Job.status(self) -> Text { @manager.get(@path()).text_at("status") }
 
 // Returns the statuses in the isolation's rows of the log.

@@ -3,9 +3,9 @@ import json { Json }
 import sql { Row }
 import server/db { Tx }
 import server/owned { Tenant }
-import server/row
 import ./access { Meter, Readings }
 import ./alerts
+import ./entries
 import ./verdict { Reading, Reason, Test }
 
 pub type Status = provisional | accepted | failed
@@ -147,6 +147,6 @@ fn close_window(site: Tenant, edit tx: Tx, id: Str) {
   }
 
   due = lock_pending(edit tx, site, access.readings_to_settle(site).where("id = {id}::int8"))
-  now = row.required(tx.one<Moment>("select clock_timestamp()"))
+  now = entries.now(edit tx)
   for pending in due { settle(edit tx, site, pending, none, now) }
 }
