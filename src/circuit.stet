@@ -25,6 +25,14 @@ pub fn judge(evidence: Evidence) -> Status {
   if evidence.points.all(point => point.is_proved()) { :dead } else { :unproved }
 }
 
+// Returns the names of the points that keep it from being dead.
+pub fn unproved(points: [Point]) -> List<Text> {
+  claim result
+    == points.filter(point => point.status is not some(:accepted)).map(point => point.conductor)
+
+  points.filter(point => not point.is_proved()).map(point => point.conductor)
+}
+
 fn Point.is_proved(self) -> Bool { @status == some(:accepted) }
 
 // What's timed at `ends_at` itself is still in time.

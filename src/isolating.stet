@@ -7,6 +7,7 @@ import server/db { Tx }
 import server/owned { Tenant }
 import server/row
 import ./access
+import ./alerts
 import ./circuit { Evidence, Point, Status }
 import ./entries { Entry }
 
@@ -79,6 +80,11 @@ fn close_if_due(site: Tenant, edit tx: Tx, key: Str) {
 }
 
 fn run_out(edit tx: Tx, site: Tenant, isolation: Open, entry_id: Int) {
+  if isolation.status == :unproved {
+    unproved = circuit.unproved(find_points(edit tx, site, isolation.id))
+    alerts.queue_lapse(edit tx, site, alerts.Lapse { isolation_id: isolation.id, unproved })
+  }
+
   entry = Entry { id: entry_id, taken_at: isolation.ends_at }
   save(edit tx, site, Change { entry, isolation_id: isolation.id, status: :closed })
 }

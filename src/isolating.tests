@@ -166,12 +166,6 @@ test "an isolation closes as its time runs out, and for good" {
   })
 }
 
-// Lets the isolation's time run out, and keeps the job from finding it.
-fn Job.run_out_unnoticed(self) {
-  expect not breaks("", "update isolation set due_at = due_at + interval '1 day' where true")
-  move_clock(1m)
-}
-
 test "an isolation shows as closed before the job has got to it" {
   with_server(() => {
     job = new_job(signed_in("admin"), minutes: 1)

@@ -91,6 +91,7 @@ fn add_jobs(edit router: http.Router<Text>, sender: smtp.Address) {
   router.background(settling.close_windows)
   router.background(isolating.close_on_time)
   router.background(() => alerts.send_queued(sender))
+  router.background(() => alerts.send_lapses(sender))
 }
 
 fn main() {

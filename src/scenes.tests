@@ -8,7 +8,7 @@ import time
 import server/db { Schema }
 import server/scenarios {
   Reply, TestClient, anonymous, as_user, becomes_true, checkpoint, last_as_reply,
-  mail_relay_address, wait,
+  mail_relay_address, move_clock, wait,
 }
 import server/test_db
 import ./database
@@ -173,6 +173,12 @@ pub fn Job.read(self, rig: Rig, conductors: [Str] = ["L1-E", "L2-E", "L3-E"]) ->
 pub fn Job.prove_it(self, rig: Rig) { _ = (rig.pass(), @read(rig), rig.pass()) }
 
 pub fn Job.close(self) -> Reply { @manager.post("{@path()}/close", "") }
+
+// Lets a one-minute isolation run out, and keeps the job from finding it.
+pub fn Job.run_out_unnoticed(self) {
+  expect not breaks("", "update isolation set due_at = due_at + interval '1 day' where true")
+  move_clock(1m)
+}
 
 pub fn Job.status(self) -> Text { @manager.get(@path()).text_at("status") }
 
