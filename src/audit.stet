@@ -77,19 +77,24 @@ const batch_size = 500
 // Different meters' entries can be committed out of order, so a batch may pass over a test that's
 // still being saved. Any reading that names that test as its first is taken later still. So the
 // file ends where the log did when the download began, which leaves such a reading out too.
+//
+// Likewise a batch may show a reading as provisional while the test that accepts it is being saved,
+// and a later batch find that test's `dead` row. So the file leaves out each change of status that
+// wasn't saved before the first batch.
 fn write_log(site: Tenant, add: fn(Str) fails error.Error) {
   start = tasks.limit_waits(30s, () => start_download(site))
+  last_changes = tasks.limit_waits(30s, () => find_last_changes(site))
   var sheet = csv.Writer.for_people(','), last_id = 0
   sheet.write_header<Line>()
   add("\u{feff}")  // Without this mark, Excel garbles letters outside ASCII.
   loop {
     batch = tasks.limit_waits(30s, () => lines_after(site, last_id, start))
     for line in batch {
+      last_id = line.id
+      if line.was_unsaved(last_changes) { continue }
       sheet.write_record(line.as_of(start.end_id)) catch e {
         panic("every Line can be written: {e}")
       }
-
-      last_id = line.id
     }
 
     add(sheet.take_text())
@@ -107,6 +112,27 @@ fn start_download(site: Tenant) -> Start {
       (select max(id) from {access.changes_at(site)})) as end_id
     from {access.site_of(site)}
     """))
+}
+
+data LastChange is Row { isolation_id: Int, id: Int? }
+
+// Returns the id of the last row so far of each isolation that can still change. Its rows are
+// committed in order, since each is logged under its lock.
+fn find_last_changes(site: Tenant) -> Map<Int, Int> {
+  found = db.all<LastChange>("""
+    select isolation.id as isolation_id, (
+      select isolation_change.id from {access.changes_at(site)}
+      where isolation_id = isolation.id order by -isolation_change.id limit 1) as id
+    from {access.isolations_at(site)} where status in ('unproved', 'dead', 'live')
+    """)
+  Map.of(found, last => (last.isolation_id, last.id else panic("its opening is logged")))
+}
+
+fn Line.was_unsaved(self, last_changes: Map<Int, Int>) -> Bool {
+  @kind == "isolation"
+    and @isolation_id is some(isolation_id)
+    and last_changes.get(isolation_id) is some(last_id)
+    and @id > last_id
 }
 
 fn lines_after(site: Tenant, last_id: Int, start: Start) -> List<Line> {

@@ -7,13 +7,14 @@ import ./scenes {
 
 with scenarios
 
-// Pads the log with tests by the meter that took its first entry, which has to be a test.
+// Pads the log with tests by the meter that took its first test.
 fn add_passed_tests(count: Int) {
   with db.Pool = db.new_pool(), db.Db = test_db.of_scene() {
     _ = db.must_change("""
       insert into proving_test (id, site_id, meter_id, taken_at, source_id, measured_volts, passed)
       select nextval('entry_id'), site_id, meter_id, taken_at, source_id, 230, true
-      from proving_test, generate_series(1, {count}::int) where id = 1
+      from proving_test, generate_series(1, {count}::int)
+      where id = (select min(id) from proving_test)
       """)
   }
 }
@@ -247,5 +248,52 @@ test "a site that's renamed during a download keeps its old name in that file" {
     })
 
     expect columns_of(file, ["site"]) == List.filled(501, "depot")
+  })
+}
+
+// Keeps any change of status from being saved for a second.
+fn stall_changes() {
+  with db.Pool = db.new_pool(), db.Db = test_db.of_scene() {
+    db.transaction_no_retry(tx => {
+      _ = tx.execute_and_count("lock table isolation_change in share mode")
+      wait(1s)
+    })
+  }
+}
+
+test "a download has no dead row for readings that it has shown as provisional" {
+  with_server(() => {
+    job = scenes.new_job(signed_in("admin"))
+    _ = (job.a.pass(), job.read(job.a))
+    add_passed_tests(500)
+
+    // Test 506 and its dead row, 507, are saved once the first batch has been read.
+    (_, stalled, file) = tasks.all(
+      stall_changes,
+      () => shortly(() => job.a.pass()),
+      () => {
+        wait(200ms)
+        expect job.b.pass() == 508
+        download_around(job.a, () => wait(1s))
+      },
+    )
+    expect stalled == 506
+    log = columns_of(file, ["id", "result"])
+    expect log[..5] == ["1|unproved", "2|passed", "3|provisional", "4|provisional", "5|provisional"]
+    expect log[505..] == ["506|passed", "508|passed"]
+    expect download(job.manager, job.a.site, ["id", "result"])[506] == "507|dead"
+  })
+}
+
+test "a download keeps an isolation's saved rows, whatever happens to it meanwhile" {
+  with_server(() => {
+    job = scenes.new_job(signed_in("admin"))
+    _ = job.a.pass()
+    add_passed_tests(500)
+    job.prove_it(job.a)
+    if each(false, true) { _ = job.close() }
+    at_start = job.manager.get("{job.a.site}/log.csv").body
+    expect columns_of(at_start, ["result"]).has("dead")
+    expect download_around(job.a, () => _ = (job.read(job.a), job.close())) == at_start
   })
 }
