@@ -440,5 +440,80 @@ pub Migrations is db.Schema {
       "isolation",
       "old.status <> 'closed' or new.status = 'closed'",
     ),
+    // Steps from db_rules would run for every update of a reading, and slow down a backlog.
+    db.step(
+      "reading_keeps_its_isolation",
+      """
+        create function reading_keeps_its_isolation() returns trigger language plpgsql as $$
+        begin
+          raise check_violation using
+            message = 'reading ' || new.id || ' breaks reading_keeps_its_isolation',
+            constraint = 'reading_keeps_its_isolation';
+        end $$;
+        create constraint trigger reading_keeps_its_isolation
+          after update of isolation_id, counts_for on reading
+          for each row
+          when ((new.isolation_id, new.counts_for) is distinct from (old.isolation_id, old.counts_for))
+          execute function reading_keeps_its_isolation()
+        """,
+    ),
+    // This works the status out again from all of the readings, and shares nothing with the code.
+    db.step(
+      "status_is_true",
+      """
+        create function status_is_true() returns trigger language plpgsql as $$
+        declare
+          saved isolation;
+          is_true boolean := true;
+        begin
+          if tg_table_name = 'isolation' then
+            select * into saved from isolation where id = new.id;
+          else
+            select * into saved from isolation where id = new.isolation_id;
+          end if;
+
+          if tg_table_name = 'reading' then
+            is_true := (new.counts_for is null) = (saved.status = 'closed');
+            is_true := is_true and (new.counts_for is null or new.taken_at <= saved.ends_at);
+          elsif tg_table_name = 'isolation_change' then
+            is_true := new.status = saved.status and new.taken_at <= saved.ends_at;
+          end if;
+
+          is_true := is_true and saved.status = (
+            select status from isolation_change
+            where site_id = saved.site_id and isolation_id = saved.id order by -id limit 1);
+          if is_true and saved.status <> 'closed' then
+            is_true := saved.status = case
+              when exists (
+                select 1 from reading
+                where site_id = saved.site_id and counts_for = saved.id and reason = 'voltage_present')
+              then 'live'
+              when exists (
+                select 1 from unnest(saved.points) point
+                where 'accepted' is distinct from (
+                  select status from reading
+                  where site_id = saved.site_id and counts_for = saved.id and conductor = point
+                  order by -id limit 1))
+              then 'unproved'
+              else 'dead'
+            end;
+          end if;
+
+          if is_true is not true then
+            raise check_violation using
+              message = 'isolation ' || saved.id || ' breaks status_is_true',
+              constraint = 'status_is_true';
+          end if;
+          return null;
+        end $$;
+        create constraint trigger status_is_true after insert or update on isolation
+          deferrable initially deferred for each row execute function status_is_true();
+        create constraint trigger status_is_true after insert on isolation_change
+          deferrable initially deferred for each row execute function status_is_true();
+        create constraint trigger status_is_true after insert on reading
+          deferrable initially deferred for each row when (new.isolation_id is not null)
+          execute function status_is_true()
+        """,
+    ),
   ]
 }

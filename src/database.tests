@@ -3,7 +3,7 @@
 import sql
 import server/scenarios { becomes_true, checkpoint, move_clock }
 import server/test_db
-import ./scenes { breaks, new_meter, new_rig, signed_in, with_server }
+import ./scenes { breaks, new_job, new_meter, new_rig, signed_in, with_server }
 import ./values { Volts }
 
 with scenarios
@@ -240,6 +240,85 @@ test "the database fails a live reading at once" {
     for bracket in [Bracket { volts: 3.001 }, Bracket { volts: -3.001 }] {
       expect can_fail(bracket.insert(), "voltage_present", age: 0s)
     }
+  })
+}
+
+// ## Isolations
+
+// Gives the isolation this status, and logs that.
+fn can_become(status: Str) -> Bool {
+  not breaks(
+    "status_is_true",
+    """
+      with changed as (update isolation set status = {status} where true returning *)
+      insert into isolation_change (id, site_id, isolation_id, taken_at, status)
+      select nextval('entry_id'), site_id, id, opened_at, status from changed
+      """,
+  )
+}
+
+fn allowed() -> List<Str> { ["unproved", "dead", "live"].filter(can_become) }
+
+test "the database only lets an isolation have the status that its readings give it" {
+  with_server(() => {
+    job = new_job(signed_in("admin"))
+    _ = (job.a.pass(), job.read(job.a, ["L1-E", "L2-E"]), job.a.pass())
+    expect allowed() == ["unproved"]
+    job.prove_it(job.a)
+    expect allowed() == ["dead"]
+    _ = job.read(job.a, ["L3-E"])
+    expect allowed() == ["unproved"]
+    _ = (job.a.pass(), job.a.read_on(job.id, "N-E", 230))
+    expect allowed() == ["live"]
+  })
+}
+
+test "the database refuses a status that isn't logged, or a row that isn't the status" {
+  with_server(() => {
+    _ = new_job(signed_in("admin"))
+    expect breaks(
+      "status_is_true",
+      "update isolation set status = 'closed', due_at = null where true",
+    )
+    expect breaks(
+      "status_is_true",
+      """
+        insert into isolation_change (id, site_id, isolation_id, taken_at, status)
+        select 0, site_id, id, opened_at, 'dead' from isolation
+        """,
+    )
+  })
+}
+
+// Adds a provisional reading that names the isolation, this long before its end.
+fn can_add_reading(conductor: Str, counts: Bool, early: Duration = 0s) -> Bool {
+  not breaks(
+    "status_is_true",
+    """
+      insert into reading (id, site_id, meter_id, taken_at, conductor, measured_volts, max_dead_volts,
+        window_minutes, closes_at, fails_at, isolation_id, counts_for)
+      select nextval('entry_id'), site_id, 1, ends_at - {early}::interval, {conductor}, 0, 3, 5, ends_at,
+        ends_at, id, case when {counts} then id end
+      from isolation
+      """,
+  )
+}
+
+test "the database has a reading count exactly until its isolation is closed" {
+  with_server(() => {
+    job = new_job(signed_in("admin"))
+    job.prove_it(job.a)
+    expect can_add_reading("N-E", counts: true) and not can_add_reading("N-E", counts: false)
+    expect not can_add_reading("N-E", counts: true, early: -1us)
+
+    // This one would leave it dead, with a point that's provisional.
+    expect not can_add_reading("L1-E", counts: true)
+
+    _ = job.close()
+    expect can_add_reading("L1-E", counts: false) and not can_add_reading("L1-E", counts: true)
+    rule = "reading_keeps_its_isolation"
+    expect breaks(rule, "update reading set counts_for = null where true")
+    expect breaks(rule, "update reading set isolation_id = null where counts_for is null")
   })
 }
 
