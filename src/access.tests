@@ -90,6 +90,22 @@ test "another site can't tell that a reading exists, except by a gap in its own 
   )
 }
 
+test "no reply to another site depends on an isolation's status" {
+  set_time_limit(15m)
+  two_worlds.run(with_server, worlds => with_two_sites((rig, owner, outsiders) => {
+    id = owner.post("{rig.site}/isolations", feeder).int_at("id")
+    _ = worlds.secretly_either(
+      owner,
+      outsiders,
+      () => rig.read_on(id, "L1-E", 230),
+      () => {
+        _ = owner.post("{rig.site}/isolations/{id}/close", "")
+        rig.read_on(id, "L1-E", 230)
+      },
+    )
+  }))
+}
+
 test "meters that happen on the same idempotency key don't get each other's replies" {
   with_server(() => {
     admin = signed_in("admin")

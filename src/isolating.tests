@@ -1,6 +1,8 @@
 import tasks
-import server/scenarios { becomes_true, checkpoint, kill, move_clock, start, wait }
-import ./scenes { Job, breaks, download, feeder, new_job, signed_in, with_server }
+import server/scenarios { becomes_true, checkpoint, kill, last_as_reply, move_clock, start, wait }
+import ./scenes {
+  Job, breaks, download, feeder, new_job, shortly, signed_in, while_locked, with_server,
+}
 
 with scenarios
 
@@ -113,6 +115,48 @@ test "two meters that pass at the same moment make an isolation dead once" {
   })
 }
 
+test "a voltage that races an isolation's last passes stops work exactly if it was dead first" {
+  with_server(() => {
+    job = new_job(signed_in("admin"))
+    share_points(job)
+    since = checkpoint()
+    delay = each(0ms, 20ms, 500ms)
+    _ = simulate(
+      only: [],
+      () => tasks.all(
+        () => job.a.pass(),
+        () => job.b.pass(),
+        () => {
+          wait(delay)
+          job.c.read_on(job.id, "L1-E", 230).int_at("id")
+        },
+      ),
+    )
+
+    wait(5s)
+    stops_work =
+      last_as_reply(since.outgoing_calls("MAIL")).header("subject").starts_with("STOP WORK")
+    expect job.status() == "live" and since.outgoing_calls("MAIL").size == 1
+    expect job.history() == if stops_work { "unproved dead live" } else { "unproved live" }
+  })
+}
+
+test "meters that have read two isolations in opposite orders can pass at the same moment" {
+  with_server(() => {
+    first = new_job(signed_in("admin"))
+    second = Job {
+      ..first,
+      id: first.manager.post("{first.a.site}/isolations", feeder).int_at("id"),
+    }
+
+    (a, b) = (first.a, first.b)
+    _ = (a.pass(), first.read(a, ["L1-E"]), second.read(a, ["L1-E"]))
+    _ = (b.pass(), second.read(b, ["L2-E", "L3-E"]), first.read(b, ["L2-E", "L3-E"]))
+    _ = simulate(only: [], () => tasks.all(() => a.pass(), () => b.pass()))
+    expect [first.history(), second.history()] == ["unproved dead", "unproved dead"]
+  })
+}
+
 // ## Closing
 
 test "a manager closes an isolation once, and a later reading is logged but doesn't count" {
@@ -217,5 +261,54 @@ test "an isolation whose time runs out while the server is off is never dead aft
     _ = job.a.pass()
     expect becomes_true(5s, () => job.has_closed_at_its_end())
     expect job.history() == if was_dead { "unproved dead closed" } else { "unproved closed" }
+  })
+}
+
+test "a reading that races the closing of its isolation counts exactly if it's logged first" {
+  with_server(() => {
+    job = new_job(signed_in("admin"))
+    job.prove_it(job.a)
+    (id, _, _) = simulate(
+      only: [],
+      () => tasks.all(
+        () => job.b.read_on(job.id, "L1-E", 230).int_at("id"),
+        () => job.close(),
+        () => job.close(),
+      ),
+    )
+    counts = download(job.manager, job.a.site, ["result"]).last() == "closed"
+    expect job.points("reading_id").starts_with("{id} ") == counts
+    expect job.history()
+      == if counts { "unproved dead live closed" } else { "unproved dead closed" }
+  })
+}
+
+test "a test that's timed before an isolation's end counts, though it's saved after that" {
+  with_server(() => {
+    job = new_job(signed_in("admin"), minutes: 1)
+    _ = (job.a.pass(), job.read(job.a))
+    since = checkpoint()
+    move_clock(58s)
+
+    // The test's insert has to wait for its source, which gives the job time to go first.
+    _ = tasks.all(
+      () => while_locked("select id from source for update", () => wait(4s)),
+      () => shortly(() => job.a.pass()),
+    )
+    wait(5s)
+    expect job.history() == "unproved dead closed" and since.outgoing_calls("MAIL").is_empty()
+  })
+}
+
+test "a test that waits for an isolation until its time has run out doesn't make it dead" {
+  with_server(() => {
+    job = new_job(signed_in("admin"), minutes: 1)
+    _ = (job.a.pass(), job.read(job.a))
+    move_clock(58s)
+    _ = tasks.all(
+      () => while_locked("select id from isolation for update", () => wait(4s)),
+      () => shortly(() => job.a.pass()),
+    )
+    expect job.history() == "unproved closed" and job.points() == "accepted accepted accepted"
   })
 }

@@ -478,3 +478,34 @@ test "whatever fails while a meter posts a failed test, its reading fails and th
     expect not since.outgoing_calls("MAIL depot.supervisor@example.com").is_empty()
   })
 }
+
+test "whatever fails while a meter posts a voltage, its isolation goes live and work is stopped" {
+  set_time_limit(10m)
+  with_server(() => {
+    job = new_job(signed_in("admin"))
+    job.prove_it(job.a)
+    since = checkpoint()
+    _ = simulate(() => job.b.read_on(job.id, "L1-E", 230, "live"))
+    expect becomes_true(1m, () => job.b.read_on(job.id, "L1-E", 230, "live").end is :status(201))
+    expect becomes_true(
+      5m,
+      () => since.outgoing_calls("MAIL").any(mail => mail.body.starts_with("STOP WORK")),
+    )
+    expect job.history() == "unproved dead live"
+  })
+}
+
+test "whatever fails as an isolation runs out, it's closed once and the supervisor is told" {
+  set_time_limit(10m)
+  with_server(() => {
+    job = new_job(signed_in("admin"), minutes: 1)
+    since = checkpoint()
+    move_clock(1m)
+    simulate(() => wait(2s))
+    expect becomes_true(
+      5m,
+      () => since.outgoing_calls("MAIL").any(mail => mail.body.contains("L3-E")),
+    )
+    expect job.history() == "unproved closed"
+  })
+}

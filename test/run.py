@@ -100,8 +100,12 @@ class Rig:
         test = {"source_id": self.source_id, "measured_volts": volts}
         return call(self.key, "POST", f"{self.site}/proving-tests", test, **how)
 
-    def read(self, volts=0.2, conductor="L1", **how):
-        reading = {"conductor": conductor, "measured_volts": volts}
+    def isolate(self, points, circuit="Feeder 4", permit="PTW-118"):
+        isolation = {"circuit": circuit, "permit": permit, "points": points, "minutes": 1440}
+        return call(self.manager, "POST", f"{self.site}/isolations", isolation)["id"]
+
+    def read(self, volts=0.2, conductor="L1", isolation_id=None, **how):
+        reading = {"conductor": conductor, "measured_volts": volts, "isolation_id": isolation_id}
         return call(self.key, "POST", f"{self.site}/readings", reading, **how)
 
     def log(self):
@@ -221,6 +225,104 @@ def one_failed_test_spoils_a_backlog(rig, pool):
     assert len(mails) == BACKLOG
 
 
+def subject_of(mail):
+    return email.message_from_string(mail, policy=email.policy.default)["subject"]
+
+
+def history(log, isolation_id):
+    rows = [line for line in log if line["kind"] == "isolation"]
+    return [line["result"] for line in rows if line["isolation_id"] == str(isolation_id)]
+
+
+def a_voltage_that_races_the_last_passes_stops_work_if_it_was_dead(a, pool):
+    mails.clear()
+    b, c = a.with_new_meter("B"), a.with_new_meter("C")
+    ids = [a.isolate(["L1", "L2"], permit=f"<{n}>") for n in range(40)]
+    a.prove()
+    b.prove()
+    for n, isolation_id in enumerate(ids):
+        a.read(0.2, "L1", isolation_id)
+        b.read(0.2, "L2", isolation_id)
+        posts = [pool.submit(a.prove, copy=0), pool.submit(b.prove, copy=1)]
+        time.sleep(n / 4000)
+        posts.append(pool.submit(c.read, 230, "L1", isolation_id, copy=n))
+        for post in posts:
+            post.result()
+
+    wait_until_told(a)
+    log, stops = a.log(), [subject_of(mail) for mail in mails if subject_of(mail).startswith("STOP WORK")]
+    assert len(mails) == len(ids)
+    for n, isolation_id in enumerate(ids):
+        stops_work = any(f"<{n}>" in subject for subject in stops)
+        assert history(log, isolation_id) == ["unproved"] + ["dead"] * stops_work + ["live"]
+
+
+def replay_isolation(log, isolation_id, points):
+    """Returns the statuses that a file's readings and tests give it, in order."""
+    latest, statuses = {}, ["unproved"]
+    for line in log:
+        if line["kind"] == "reading" and line["isolation_id"] == str(isolation_id):
+            latest[line["conductor"]] = line
+        seconds = [latest.get(point, {}).get("test_after_id") for point in points]
+        status = "dead" if all(i and int(i) <= int(line["id"]) for i in seconds) else "unproved"
+        if status != statuses[-1]:
+            statuses.append(status)
+    return statuses
+
+
+def dead_rows_have_their_readings_while_meters_race(first, pool):
+    def prove_points(n):
+        for i in range(200):
+            rigs[n].read(0.2, points[n % 2], ids[i % 2], copy=i)
+            rigs[n].read(0.2, points[n // 2], ids[1 - i % 2], copy=i)
+            rigs[n].prove(copy=i + 1)
+
+    points = ["L1", "L2"]
+    ids = [first.isolate(points), first.isolate(points)]
+    rigs = [first] + [first.with_new_meter(f"M-{n}") for n in range(3)]
+    for rig in rigs:
+        rig.prove()
+    posting = [pool.submit(prove_points, n) for n in range(4)]
+    logs = []
+    while not all(meter.done() for meter in posting):
+        logs.append(first.log())
+    for meter in posting:
+        meter.result()
+
+    final = first.log()
+    for isolation_id in ids:
+        assert history(final, isolation_id) == replay_isolation(final, isolation_id, points)
+    for log in logs + [final]:
+        latest = {}
+        for line in log:
+            if line["kind"] == "reading":
+                latest[line["isolation_id"], line["conductor"]] = line["result"]
+            elif line["result"] == "dead":
+                assert all(latest[line["isolation_id"], point] == "accepted" for point in points), line
+
+
+def the_largest_isolations_are_listed_logged_and_mailed(rig):
+    mails.clear()
+    points = [chr(0x1F600 + n) * 200 for n in range(50)]
+    name = "\U0001f50c" * 200
+    ids = [rig.isolate(points, name, name) for _ in range(BATCH + 1)]
+    rig.prove()
+    for point in points:
+        rig.read(0.2, point, ids[-1])
+    rig.prove()
+    page = call(rig.key, "GET", f"{rig.site}/isolations")["items"]
+    assert [shown["status"] for shown in page] == ["dead"] + ["unproved"] * 99
+    assert [point["conductor"] for point in page[0]["points"]] == points
+
+    rig.read(-2_000_000, points[0], ids[-1])
+    wait_until(lambda: mails)
+    assert subject_of(mails[0]).startswith(f"STOP WORK: {name} ({name})")
+    assert call(rig.manager, "POST", f"{rig.site}/isolations/{ids[-1]}/close")["status"] == "closed"
+    log = rig.log()
+    assert history(log, ids[-1]) == ["unproved", "dead", "live", "closed"]
+    assert [line["points"].split("\n") for line in log if line["points"]] == [points] * (BATCH + 4)
+
+
 socketserver.ThreadingTCPServer.allow_reuse_address = True
 socketserver.ThreadingTCPServer.daemon_threads = True
 relay = socketserver.ThreadingTCPServer(("127.0.0.1", RELAY_PORT), Relay)
@@ -238,6 +340,9 @@ try:
         the_largest_failed_test_is_mailed(Rig(admin, "\U0001f50b" * 200), "\U0001f50b" * 200)
         racing_failures_spoil_just_the_readings_beside_them(Rig(admin, "faulty"), pool)
         one_failed_test_spoils_a_backlog(Rig(admin, "spoiled"), pool)
+        a_voltage_that_races_the_last_passes_stops_work_if_it_was_dead(Rig(admin, "stop"), pool)
+        dead_rows_have_their_readings_while_meters_race(Rig(admin, "shared"), pool)
+        the_largest_isolations_are_listed_logged_and_mailed(Rig(admin, "\U0001f3ed" * 200))
 finally:
     for server in servers:
         server.kill()
