@@ -16,9 +16,7 @@ pub data Evidence { points: List<Point>, has_voltage: Bool }
 
 // Judges an isolation that isn't closed.
 pub fn judge(evidence: Evidence) -> Status {
-  claim (result == :dead) == proves_dead(evidence)
-  claim (result == :live) == evidence.has_voltage
-  claim result != :closed
+  claim is_true(result, evidence)
 
   if evidence.has_voltage { return :live }
   if evidence.points.is_empty() { return :unproved }
@@ -61,9 +59,28 @@ pub fn Status.as_of(self, ends_at: Moment, now: Moment) -> Status {
   if has_run_out(ends_at, now) { :closed } else { self }
 }
 
+// ## What must never happen
+
+// Nobody is told that a circuit is dead while any point of it may not be, or once its time is up.
+pub proof fn dead_is_safe_to_touch(evidence: Evidence, ends_at: Moment, now: Moment) {
+  require judge(evidence).as_of(ends_at, now) == :dead
+  claim now <= ends_at and not evidence.has_voltage and evidence.points.size > 0
+  claim not any point in evidence.points { point.status is none | some(:provisional | :failed) }
+}
+
 // ## The ticket's words, which share no code with the rule
 
-pub spec fn proves_dead(evidence: Evidence) -> Bool {
+// Whether an isolation that isn't closed has this status.
+pub spec fn is_true(status: Status, evidence: Evidence) -> Bool {
+  match status {
+    :closed => false
+    :live => evidence.has_voltage
+    :dead => proves_dead(evidence)
+    :unproved => not evidence.has_voltage and not proves_dead(evidence)
+  }
+}
+
+spec fn proves_dead(evidence: Evidence) -> Bool {
   not evidence.has_voltage
     and evidence.points.size > 0
     and every point in evidence.points { point.status is some(:accepted) }

@@ -27,6 +27,25 @@ pub data Turn { entry: Entry, open: List<Open> }
 // Call this once the meter and its waiting readings are locked, since all posts have to take their
 // locks in the same order.
 pub fn take_turn(edit tx: Tx, site: Tenant, isolation_ids: [Int]) -> Turn {
+  // No place is taken until the isolations are locked.
+  claim before entries.next(_) {
+    any lock_open(_, _, asked) returned _ { asked == isolation_ids }
+  }
+
+  claim if succeeds {
+    any entries.next(_) returned entry { entry == result.entry }
+  }
+
+  // What's logged there is in time for each isolation that it can change.
+  claim if succeeds {
+    every isolation in result.open { result.entry.taken_at <= isolation.ends_at }
+  }
+
+  // None is closed here before its time.
+  claim before run_out(_, _, isolation, id) {
+    any entries.next(_) returned entry { entry.id == id and entry.taken_at > isolation.ends_at }
+  }
+
   var open = lock_open(edit tx, site, isolation_ids)
 
   // One that has run out is closed here, if the job hasn't got to it. That takes the place, so its
@@ -49,10 +68,34 @@ fn lock_open(edit tx: Tx, site: Tenant, ids: [Int]) -> List<Open> {
 
 // Call this once the turn's reading or test is saved, with every verdict that it led to.
 pub fn end_turn(edit tx: Tx, site: Tenant, turn: Turn) {
-  for isolation in turn.open { rejudge(edit tx, site, isolation, turn.entry.taken_at) }
+  claim if succeeds {
+    every isolation in turn.open { rejudge(isolation: isolation) returned _ }
+  }
+
+  for at, isolation in turn.open {
+    invariant every done in turn.open[..at] { rejudge(isolation: done) returned _ }
+
+    rejudge(edit tx, site, isolation, turn.entry.taken_at)
+  }
 }
 
 fn rejudge(edit tx: Tx, site: Tenant, isolation: Open, now: Moment) {
+  // Only a change is logged, and it's true of what was found for this isolation.
+  claim before save(_, _, change) {
+    change.isolation_id == isolation.id
+      and change.status != isolation.status
+      and any find_evidence(_, _, id) returned evidence {
+        id == isolation.id and circuit.is_true(change.status, evidence)
+      }
+  }
+
+  // A status that's no longer true is never left.
+  claim if succeeds {
+    any find_evidence(_, _, id) returned evidence {
+      id == isolation.id and (circuit.is_true(isolation.status, evidence) or save called)
+    }
+  }
+
   status = circuit.judge(find_evidence(edit tx, site, isolation.id))
   if status == isolation.status { return }
   entry = Entry { id: entries.next(edit tx).id, taken_at: now }
@@ -61,6 +104,8 @@ fn rejudge(edit tx: Tx, site: Tenant, isolation: Open, now: Moment) {
 
 // A manager's closing. It does nothing to one that's closed already.
 pub fn close(edit tx: Tx, site: Tenant, id: Int) {
+  claim before save(_, _, change) { change.status == :closed }
+
   turn = take_turn(edit tx, site, [id])
   for isolation in turn.open {
     save(edit tx, site, Change { entry: turn.entry, isolation_id: isolation.id, status: :closed })
@@ -71,6 +116,10 @@ pub fn close(edit tx: Tx, site: Tenant, id: Int) {
 pub fn close_on_time() { access.isolation_deadlines().when_due_as_owner(close_if_due) }
 
 fn close_if_due(site: Tenant, edit tx: Tx, key: Str) {
+  claim before run_out(_, _, isolation, id) {
+    any entries.next(_) returned entry { entry.id == id and entry.taken_at > isolation.ends_at }
+  }
+
   for isolation in lock_open(edit tx, site, [key.to_int() else panic("an id is a number")]) {
     entry = entries.next(edit tx)
     if circuit.has_run_out(isolation.ends_at, entry.taken_at) {
@@ -80,6 +129,26 @@ fn close_if_due(site: Tenant, edit tx: Tx, key: Str) {
 }
 
 fn run_out(edit tx: Tx, site: Tenant, isolation: Open, entry_id: Int) {
+  claim before save(_, _, change) {
+    (change.isolation_id, change.entry.taken_at) == (isolation.id, isolation.ends_at)
+      and change.status == :closed
+  }
+
+  claim if succeeds { save called }
+
+  // The supervisor is told exactly if it was unproved, and of just the points that were.
+  claim if succeeds {
+    (alerts.queue_lapse called) == (isolation.status == :unproved)
+  }
+
+  claim before alerts.queue_lapse(_, to, lapse) {
+    to.id == site.id
+      and lapse.isolation_id == isolation.id
+      and any find_points(_, _, id) returned points {
+        id == isolation.id and lapse.unproved == circuit.unproved(points)
+      }
+  }
+
   if isolation.status == :unproved {
     unproved = circuit.unproved(find_points(edit tx, site, isolation.id))
     alerts.queue_lapse(edit tx, site, alerts.Lapse { isolation_id: isolation.id, unproved })

@@ -39,6 +39,9 @@ claim never uses settling.settle except [
   settling.close_window,
 ]
 
+// Only `rejudge` can make an isolation dead, since the others only close one.
+claim never uses isolating.save except [isolating.rejudge, isolating.close, isolating.run_out]
+
 // A request can only come by a site through these.
 claim never uses tables.Admits.admit_in except [access.site_of_manager]
 claim never uses tables.Admits.admit

@@ -84,6 +84,20 @@ fn add_test(meter: Meter, edit tx: Tx, new: NewTest, fingerprint: Fingerprint) -
     }
   }
 
+  // Each isolation that one of them counts for is locked, and then judged by all of the verdicts.
+  claim before isolating.take_turn(_, _, ids) {
+    any settling.lock_awaiting_test(_, _) returned waiting {
+      every pending in waiting {
+        if pending.counts_for is some(counted) { ids.has(counted) }
+      }
+    }
+  }
+
+  claim before settling.settle(_, _, _, _, _) { isolating.end_turn never called }
+  claim if succeeds {
+    any isolating.take_turn(_, _, _) returned taken { isolating.end_turn(turn: taken) returned _ }
+  }
+
   source = find_source(edit tx, meter, new.source_id)
   passed = voltage.passes(new.measured_volts, source.nominal_volts, source.tolerance_volts)
 

@@ -120,6 +120,20 @@ fn add_reading(
   // So one that can never be accepted doesn't wait for its window to close.
   claim if succeeds { settling.settle returned _ }
 
+  // It counts for the isolation that it names if that was found open, which is then judged again.
+  claim before isolating.take_turn(_, _, ids) {
+    if new.isolation_id is some(id) { ids == [id] } else { ids.is_empty() }
+  }
+
+  claim before db.Tx.insert<Readings, sql.OneOwner, FirstRow>(_, _, saved) {
+    any isolating.take_turn(_, _, _) returned taken { saved.counts_for == taken.open.first()?.id }
+  }
+
+  claim before isolating.end_turn(_, _, _) { settling.settle returned _ }
+  claim if succeeds {
+    any isolating.take_turn(_, _, _) returned taken { isolating.end_turn(turn: taken) returned _ }
+  }
+
   named = find_isolations(edit tx, meter, new.isolation_id)
   site = row.required(tx.one<Site>("select * from {access.site_of(meter.site)}"))
   turn = isolating.take_turn(edit tx, meter.site, named)
