@@ -72,11 +72,7 @@ pub fn end_turn(edit tx: Tx, site: Tenant, turn: Turn) {
     every isolation in turn.open { rejudge(isolation: isolation) returned _ }
   }
 
-  for at, isolation in turn.open {
-    invariant every done in turn.open[..at] { rejudge(isolation: done) returned _ }
-
-    rejudge(edit tx, site, isolation, turn.entry.taken_at)
-  }
+  for isolation in turn.open { rejudge(edit tx, site, isolation, turn.entry.taken_at) }
 }
 
 fn rejudge(edit tx: Tx, site: Tenant, isolation: Open, now: Moment) {
