@@ -93,5 +93,6 @@
 - A closed isolation's points still show each reading's present status, so one that was provisional
   can become accepted or failed. The mail lists the points that were unproved at `ends_at`.
 - The row for a change of status has the `taken_at` of the reading or the test that caused it.
-- "STOP WORK" begins the subject for every reading that counts and shows a voltage once its isolation
-  has been `dead`, and not just for the first. That holds even if it's closed before the mail goes.
+- "STOP WORK" begins the subject for every reading that counts and shows a voltage once its
+  isolation has been `dead`, and not just for the first. That holds even if it's closed before the
+  mail goes. The mail doesn't go ahead of others that are waiting for the site's supervisor.

@@ -4,15 +4,17 @@ An HTTP service on Postgres that logs the evidence that a conductor was proved d
 posts a proving test on a known live source, then an absence-of-voltage reading, then another test.
 The reading is `provisional` until the second test passes, and then `accepted`. It's `failed`, and
 the site's supervisor is mailed, if the meter's nearest test on either side of it fails or isn't
-within the window. Safety managers download each site's log as CSV. NOTES.md has the finer rules.
+within the window. An isolation gives one verdict for a whole circuit, from the readings on all of
+its points. Safety managers download each site's log as CSV. NOTES.md has the finer rules.
 
 ## Running it
 `stet release` builds it into out/. It needs Postgres 14 or later, and creates its own tables. Any
 number of copies can share a database. After you restore that or upgrade Postgres, run `analyze`, or
 a long log can take minutes to download instead of seconds.
 
-To upgrade from a build in which a failed test spoiled nothing, stop all of its copies first. One
-that's still running goes by its old rules and can't read the new reasons, and it won't start again.
+To upgrade from a build without isolations, stop all of its copies first. One that's still running
+goes by its old rules: it leaves an isolation's status behind, and never mails "STOP WORK". It won't
+start again.
 
 | Setting | |
 |-|-|
@@ -42,6 +44,14 @@ Then, in another shell, set up a site and prove a conductor dead:
     meter 1 proving-tests "{\"source_id\": $source_id, \"measured_volts\": 231.5}"
     meter 2 readings '{"conductor": "Feeder 4, L1", "measured_volts": 0.2}'
     meter 3 proving-tests "{\"source_id\": $source_id, \"measured_volts\": 230.9}"
+
+Or prove a whole circuit dead, and download the log:
+
+    id=$(manager $site/isolations --json '{"circuit": "Feeder 4", "points": ["L1-E", "L2-E"], "minutes": 60}' | field id)
+    meter 4 readings "{\"conductor\": \"L1-E\", \"measured_volts\": 0.2, \"isolation_id\": $id}"
+    meter 5 readings "{\"conductor\": \"L2-E\", \"measured_volts\": 0.1, \"isolation_id\": $id}"
+    meter 6 proving-tests "{\"source_id\": $source_id, \"measured_volts\": 230.4}"
+    manager $site/isolations/$id
     manager $site/log.csv
 
 ## Routes
@@ -53,8 +63,11 @@ minutes.
 | Route | Who | Body or query |
 |-|-|-|
 | `POST SITE/proving-tests` | meter | `source_id`, `measured_volts` |
-| `POST SITE/readings` | meter | `conductor`, `measured_volts` |
+| `POST SITE/readings` | meter | `conductor`, `measured_volts`, and optionally `isolation_id` |
 | `GET SITE/readings`, `GET SITE/readings/:id` | meter, manager | `?status=`, for the list, which is newest first |
+| `POST SITE/isolations` | manager | `circuit`, `points` (1 to 50 different names), `minutes` (1 to 1,440), and optionally `permit` |
+| `POST SITE/isolations/:id/close` | manager | |
+| `GET SITE/isolations`, `GET SITE/isolations/:id` | meter, manager | `?status=`, for the list, which is newest first |
 | `GET SITE/sources` | meter, manager | |
 | `GET SITE/log.csv` | manager | |
 | `POST /sites`, `GET /sites` | any account | `name`, `supervisor_email`, `window_minutes`, and optionally `max_dead_volts` |
@@ -92,9 +105,30 @@ even a failed one spoils nothing. Test a meter long before it has that many.
 | `test_failed_after` | The next test, `test_after_id`, was within the window and failed | With that test |
 | `no_test_after` | The meter has no test within the window after it | As the window closes |
 
-Each row of the CSV ends with `site_id`, as it's written in the site's path, and `site`, its name
-when the download began. The CSV puts an apostrophe before text that a spreadsheet would run as a
-formula or change as a number, so the conductor `-Q1` is written `'-Q1`.
+Each row of the CSV has `site_id`, as it's written in the site's path, and `site`, its name when the
+download began. The CSV puts an apostrophe before text that a spreadsheet would run as a formula or
+change as a number, so the conductor `-Q1` is written `'-Q1`.
+
+## Isolations
+A reading *counts* for the isolation that it names, whichever meter took it, unless that's already
+closed. It's on a point if its conductor is exactly that name. One that's late or on no point is
+still logged and judged, but an `isolation_id` that isn't the site's gets 404 and logs nothing. Each
+point shows the `reading_id` and `status` of its latest reading that counts, or nulls.
+
+| An isolation's `status` | When, taking the first that applies |
+|-|-|
+| `closed` | `ends_at` has passed, or a manager has closed it. That's for good |
+| `live` | A reading that counts showed a voltage, even one on no point |
+| `dead` | Each point's latest reading is accepted |
+| `unproved` | Otherwise, as when a point of a dead one is being checked again |
+
+A failed reading's mail gives its isolation's circuit and permit. The subject begins "STOP WORK" if
+the reading counts and shows a voltage, and the isolation has ever been `dead`. If one runs out of
+time while it's `unproved`, the supervisor gets a mail with the points that were then unproved.
+
+The log has an `isolation` row for the opening and for each change, whose `result` is the new status.
+The last four columns are `isolation_id`, `circuit`, `permit` and `points`, one to a line. A reading
+that names an isolation fills the first three, and it counted unless it follows the `closed` row.
 
 ## What's proved, and what isn't
 A proof can see which values a statement is given and what's done with its rows, but not what the
@@ -131,11 +165,26 @@ statement does. So each one stops at the SQL, where the database's checks and th
 These don't show that a query finds the right rows or locks them, or that the tests that were found
 are the nearest.
 
+**Proved, of isolations** (src/circuit.stet and src/isolating.stet, and the two routes for meters):
+- One that isn't closed is judged `live` exactly if a voltage was found for it, and `dead` exactly if
+  none was and each point that was found shows an accepted reading. No points are never enough.
+- The function that gives the status to show says `closed` exactly if that's saved or `ends_at` has
+  passed, and otherwise gives the saved one.
+- A post asks to lock the isolation that its reading names, or that its meter's waiting readings
+  count for, before it's timed. Each that's still open is judged again after the post's verdicts,
+  and no post is timed past the end of one that it can change.
+- That judgment is handed to the step that saves a status exactly if it's a change. Nothing else
+  asks that step for any status but `closed`.
+- An isolation isn't closed as out of time before its end. That step gives its row the time
+  `ends_at`, and asks for the mail exactly if it was `unproved`, with the points that weren't accepted.
+
+Finding its points, their latest readings and any voltage is only tested, and checked by the database.
+
 **Proved, of keeping sites apart** (src/main.stet and src/access.stet):
-- On every route, a site's settings, managers, sources, meters, tests and readings are only asked
-  for by a site that was found for the caller's own key or membership, or that they've just added.
-  A key is refused unless its site is the one in the path.
-- An entry is only added for the meter that was let in during the same transaction.
+- On every route, a site's settings, managers, sources, meters, tests, readings and isolations are
+  only asked for by a site that was found for the caller's own key or membership, or that they've
+  just added. A key is refused unless its site is the one in the path.
+- A test or a reading is only added for the meter that was let in during the same transaction.
 
 That trusts the server library to identify the caller, to find their site, and to add it to each
 statement. It doesn't cover the list in `GET /sites`, the background jobs, or a retry's stored reply.
@@ -146,12 +195,13 @@ statement. It doesn't cover the list in `GET /sites`, the background jobs, or a 
 |-|-|
 | A source is added | A voltage that counts as dead at its site is outside its tolerance |
 | A test is added | Its result agrees with its source. That source and its meter are its site's |
-| A reading is added | It's provisional, and has its site's limit. Its meter and its tests are its site's |
+| A reading is added | It's provisional, and has its site's limit. Its meter, its tests and its isolation are its site's. It counts for that exactly if it isn't closed, and never after `ends_at` |
 | Either is added | No other of its kind from that meter has the same fingerprint, which the server makes from the `Idempotency-Key` and the measurement |
 | A reading is accepted | It showed no voltage, and names a passing test of its meter on each side, within the window. The meter has no failed test between those, unless the reading is an older build's or another program's |
 | A reading is failed | Its reason is true, by all of the meter's tests that are saved by then. For `no_test_before` and `no_test_after`, it's enough that none passed |
-| A row is changed | No verdict, measurement or site's limit changes. A source can only be retired or put back, and a meter can only change its key |
-| A row is deleted | It isn't a test, a reading, a source or a meter |
+| An isolation or a row about it is added, its status changes, or a reading names it | Its status is the last one in the log. Unless that's `closed`, it's true by all of the readings that are saved by then |
+| A row is changed | No verdict, measurement, site's limit or reading's isolation changes. An isolation keeps its circuit, permit, points, times and rows in the log, and a closed one stays closed. A source can only be retired or put back, and a meter can only change its key |
+| A row is deleted | It isn't an entry in the log, an isolation, a source or a meter |
 
 **Only tested:**
 - That the queries find a reading's nearest tests and the source that was named, and that a valid
@@ -167,4 +217,8 @@ statement. It doesn't cover the list in `GET /sites`, the background jobs, or a 
   entries other sites have.
 - That a downloaded log has each entry once, and every test that its readings name, even while
   meters are posting. Only the step that leaves out a second test past the file's end is proved.
+- That an isolation's status is right however meters race, and through crashes and outages. A plain
+  model of the ticket is compared with its status, its points, its rows and its mail.
+- When a subject begins "STOP WORK", what `?status=` lists, and closing an isolation on time.
+- That each `dead` row in a download has its accepted readings in the same file.
 - Accounts, and two copies of the built server racing each other.
