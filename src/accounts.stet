@@ -2,6 +2,7 @@
 //
 // Nobody can sign up, since a site can have mail sent to any address. The admin invites each
 // manager, who then chooses a password with a code that's mailed to them.
+import backoff
 import json { Json }
 import smtp
 import server/account
@@ -26,8 +27,12 @@ pub fn add_routes(edit router: http.Router<Text>) {
   })
 }
 
+// This is safe to repeat, and a connection that's reset meanwhile mustn't keep the server down.
 pub fn add_first_admin() {
-  members.add_admin_from_env("ADMIN_EMAIL", "ADMIN_PASSWORD", accounts, admin_role)
+  backoff.retry(
+    () => members.add_admin_from_env("ADMIN_EMAIL", "ADMIN_PASSWORD", accounts, admin_role),
+    should_retry: e => e.status >= 500,
+  )
 }
 
 pub fn mail_codes(sender: smtp.Address) {

@@ -495,17 +495,30 @@ test "whatever fails while a meter posts a voltage, its isolation goes live and 
   })
 }
 
-test "whatever fails as an isolation runs out, it's closed once and the supervisor is told" {
-  set_time_limit(10m)
+fn check_lapse_is_told(wait_under_faults: fn()) {
   with_server(() => {
     job = new_job(signed_in("admin"), minutes: 1)
     since = checkpoint()
     move_clock(1m)
-    simulate(() => wait(2s))
+    wait_under_faults()
     expect becomes_true(
       5m,
       () => since.outgoing_calls("MAIL").any(mail => mail.body.contains("L3-E")),
     )
     expect job.history() == "unproved closed"
   })
+}
+
+test "whatever fails as an isolation runs out, it's closed once and the supervisor is told" {
+  set_time_limit(10m)
+  check_lapse_is_told(() => simulate(() => wait(2s)))
+}
+
+test "the server comes back from a power cut, though its connection is reset as it adds the admin" {
+  check_lapse_is_told(
+    () => simulate(
+      replay: "random_fault(step, 1), random_fault(step, 15), random_fault(step, 16), order(4015401472), dice(198544)",
+      () => wait(2s),
+    )
+  )
 }
