@@ -1,9 +1,10 @@
 # Notes
 
 ## Open questions
-1. **Should a reading that shows a voltage be logged even if its `isolation_id` is unknown?** The
-   ticket says that gets 404 and logs nothing, and it does. But a mistyped id is a slip too: nobody
-   is mailed, and the isolation that was meant stays `dead` until the meter posts again.
+1. **May a period's file have the few rows from other times that its own rows rest on?** The ticket
+   says that it leaves out the work of other times. But a period can begin or end in the middle of a
+   job, and a strict cut would then break rules 8 and 10. So those rows are kept, and only their
+   `taken_at` tells them apart. Two months' files can therefore share a row.
 
 ## Rules that must always hold
 1. A proving test passes only if the measured voltage is within the source's tolerance of its
@@ -19,7 +20,7 @@
    for any reason, is never later accepted.
 5. The site's supervisor is told of every reading that fails.
 6. A key or a manager of one site can never post or read another site's records, nor read or change
-   its isolations.
+   its isolations. No period's download ever shows another site's entries.
 7. Nothing in the log is lost, recorded twice, or rewritten.
 8. Every test that a downloaded reading names, passed or failed, is in the same file.
 9. An isolation is `dead` when, and only when, it isn't closed, no reading that counts for it showed
@@ -27,6 +28,8 @@
    if the server was down when its time ran out.
 10. In a downloaded log, each `dead` row has an accepted reading for each of its points in the same
     file.
+11. Every entry that was taken in a download's period, and saved before the download began, is in
+    the file exactly once.
 
 ## Other rules
 - A record is timed when it arrives, and a meter can't give a time of its own. That stops
@@ -75,14 +78,22 @@
 - A supervisor is an address, and needs no account. Their mail is tried until the relay takes it,
   every 15 minutes if the relay refuses it, and goes to the address that the site has at that try.
   After a crash it can arrive twice.
-- A download has every entry that was saved before it began. It ends at the last of those, so a
-  reading that a test accepts or spoils during a download can still be provisional in that file.
-  A change of an isolation's status that was still being saved may be left out, though the file has
-  the reading or the test that caused it.
+- A download ends at the last entry that was saved before it began, so a reading that a test accepts
+  or spoils during a download can still be provisional in that file. A change of an isolation's
+  status that was still being saved may be left out, though the file has the reading or the test
+  that caused it.
+- Rules 8 and 10 hold for a period's file too. From other times it has each point's latest reading
+  before one of its `dead` rows, each test that one of its readings names, and nothing else.
+- An empty `from` or `to` gets 400, and doesn't leave that end open. So does a time in a form that
+  the ticket doesn't give, such as a seventh decimal place, a small `z`, `+0100` or a leap second.
+- An isolation that ran out of time has its `closed` row in the period that has its `ends_at`,
+  however late that row was logged.
 - Two of a download's columns are filled on every row: `site_id`, as it's written in the site's
   path, and `site`, its name when the download began.
 - Entries, meters, sources and isolations are each numbered across all sites. So the gaps in one
   site's ids show how many the others have added, though not which site did or what they hold.
+- A reading with an unknown `isolation_id` gets 404 and isn't logged, even if it shows a voltage. A
+  201 would let the electrician think that the isolation had been marked `live`.
 - An isolation's points are compared exactly, so "L1-E" and "L1-e" can both be points of one.
 - A reading or a test that's timed at exactly `ends_at` is in time.
 - An isolation shows as `closed` as soon as `ends_at` has passed. Its `closed` row is logged within
