@@ -1,4 +1,4 @@
-// A site's whole log as a CSV file, with its entries in the order of their ids.
+// A site's log, or one period of it, as a CSV file, with its entries in the order of their ids.
 import csv
 import error
 import sql { Row }
@@ -10,16 +10,21 @@ import server/row
 import server/sheets
 import server/verbs { Verbs }
 import ./access { Manager }
+import ./period { Asked, Period }
 import ./values { Volts }
 import ./verdict { Reason }
 
 pub fn add_routes(edit router: http.Router<Text>) {
-  router.stream("GET /sites/:site/log.csv", (manager: Manager, edit out: http.Stream) => {
-    out.send_with(
-      http.bytes(200, sheets.content_type, []).as_attachment("verification-log.csv"),
-      to => { write_log(manager.site, text => to.add(text)) },
-    )
-  })
+  router.stream(
+    "GET /sites/:site/log.csv",
+    (manager: Manager, edit out: http.Stream, asked: Asked) => {
+      wanted = asked.period()
+      out.send_with(
+        http.bytes(200, sheets.content_type, []).as_attachment("verification-log.csv"),
+        to => { write_log(manager.site, wanted, text => to.add(text)) },
+      )
+    },
+  )
 }
 
 // Each kind of entry leaves the others' columns empty.
@@ -81,7 +86,7 @@ const batch_size = 500
 // Likewise a batch may show a reading as provisional while the test that accepts it is being saved,
 // and a later batch find that test's `dead` row. So the file leaves out each change of status that
 // wasn't saved before the first batch.
-fn write_log(site: Tenant, add: fn(Str) fails error.Error) {
+fn write_log(site: Tenant, wanted: Period, add: fn(Str) fails error.Error) {
   start = tasks.limit_waits(30s, () => start_download(site))
   last_changes = tasks.limit_waits(30s, () => find_last_changes(site))
   var sheet = csv.Writer.for_people(','), last_id = 0
@@ -91,7 +96,7 @@ fn write_log(site: Tenant, add: fn(Str) fails error.Error) {
     batch = tasks.limit_waits(30s, () => lines_after(site, last_id, start))
     for line in batch {
       last_id = line.id
-      if line.was_unsaved(last_changes) { continue }
+      if line.was_unsaved(last_changes) or not wanted.has(line.taken_at) { continue }
       sheet.write_record(line.as_of(start.end_id)) catch e {
         panic("every Line can be written: {e}")
       }

@@ -158,7 +158,7 @@ fn download_around(rig: Rig, meanwhile: fn()) -> Text {
   with db.Pool = db.new_pool(), db.Db = test_db.of_scene() {
     admin = test_db.owner(scenes.id_of("admin"))
     (site, _) = tables.Seats<Seat>.admit(admin, rig.site.trim_prefix("/sites/"))
-    write_log(site, text => {
+    write_log(site, Period { from: none, to: none }, text => {
       file.add(text)
       if file.lines().size > batch_size and not has_paused {
         has_paused = true
