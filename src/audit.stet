@@ -3,13 +3,14 @@ import csv
 import error
 import sql { Row }
 import tasks
-import server/db
+import server/db { Tx }
 import server/http
 import server/owned { Tenant }
 import server/row
 import server/sheets
 import server/verbs { Verbs }
 import ./access { Manager }
+import ./excerpt { Excerpt }
 import ./period { Asked, Period }
 import ./values { Volts }
 import ./verdict { Reason }
@@ -87,19 +88,16 @@ const batch_size = 500
 // and a later batch find that test's `dead` row. So the file leaves out each change of status that
 // wasn't saved before the first batch.
 fn write_log(site: Tenant, wanted: Period, add: fn(Str) fails error.Error) {
-  start = tasks.limit_waits(30s, () => start_download(site))
-  last_changes = tasks.limit_waits(30s, () => find_last_changes(site))
-  var sheet = csv.Writer.for_people(','), last_id = 0
+  plan = tasks.limit_waits(30s, () => db.snapshot(tx => plan_download(edit tx, site, wanted)))
+  var sheet = csv.Writer.for_people(','), last_id = plan.after_id
   sheet.write_header<Line>()
   add("\u{feff}")  // Without this mark, Excel garbles letters outside ASCII.
   loop {
-    batch = tasks.limit_waits(30s, () => lines_after(site, last_id, start))
+    batch = tasks.limit_waits(30s, () => lines_after(site, last_id, plan.start))
     for line in batch {
       last_id = line.id
-      if line.was_unsaved(last_changes) or not wanted.has(line.taken_at) { continue }
-      sheet.write_record(line.as_of(start.end_id)) catch e {
-        panic("every Line can be written: {e}")
-      }
+      shown = plan.shown(line) else continue
+      sheet.write_record(shown) catch e { panic("every Line can be written: {e}") }
     }
 
     add(sheet.take_text())
@@ -107,11 +105,39 @@ fn write_log(site: Tenant, wanted: Period, add: fn(Str) fails error.Error) {
   }
 }
 
-// What holds for the whole file. `end_id` is the last entry's, or 0 if the site's log is empty.
+// What's found before the first batch, which begins after `after_id`. The whole log has no excerpt.
+data Plan { start: Start, after_id: Int = 0, last_changes: Map<Int, Int>, excerpt: Excerpt? = none }
+
+fn plan_download(edit tx: Tx, site: Tenant, wanted: Period) -> Plan {
+  (start, last_changes) = (start_download(edit tx, site), find_last_changes(edit tx, site))
+  if wanted.is_all_time() { return Plan { start, last_changes } }
+
+  found = excerpt.find(edit tx, site, wanted)
+  Plan {
+    start: Start { ..start, end_id: found.end_id() },
+    after_id: found.first_id - 1,
+    last_changes,
+    excerpt: found,
+  }
+}
+
+// Returns the line as the file has it, or none if it's left out.
+//
+// An excerpt lacks the evidence for whatever was still being saved as it was found. So there each
+// meter's entries end at the last that was found.
+fn Plan.shown(self, line: Line) -> Line? {
+  if line.was_unsaved(@last_changes) { return none }
+  found = @excerpt else return line.as_of(@start.end_id)
+  end_id = found.end_for(line.meter)
+  if line.id > end_id or not found.covers(line.id, line.taken_at) { return none }
+  line.as_of(end_id)
+}
+
+// What holds for the whole file. `end_id` is the last entry's, or 0 if it has none.
 data Start is Row { end_id: Int, site_name: Text }
 
-fn start_download(site: Tenant) -> Start {
-  row.required(db.one<Start>("""
+fn start_download(edit tx: Tx, site: Tenant) -> Start {
+  row.required(tx.one<Start>("""
     select name as site_name, greatest(0, (select max(id) from {access.tests_at(site)}),
       (select max(id) from {access.readings_at(site)}),
       (select max(id) from {access.changes_at(site)})) as end_id
@@ -123,8 +149,8 @@ data LastChange is Row { isolation_id: Int, id: Int? }
 
 // Returns the id of the last row so far of each isolation that can still change. Its rows are
 // committed in order, since each is logged under its lock.
-fn find_last_changes(site: Tenant) -> Map<Int, Int> {
-  found = db.all<LastChange>("""
+fn find_last_changes(edit tx: Tx, site: Tenant) -> Map<Int, Int> {
+  found = tx.all<LastChange>("""
     select isolation.id as isolation_id, (
       select isolation_change.id from {access.changes_at(site)}
       where isolation_id = isolation.id order by -isolation_change.id limit 1) as id

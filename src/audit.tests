@@ -2,7 +2,8 @@ import server/scenarios { becomes_true, move_clock, wait }
 import server/tables { Admits }
 import server/test_db
 import ./scenes {
-  Rig, breaks, columns_of, download, feeder, new_rig, shortly, signed_in, while_locked, with_server,
+  Rig, breaks, columns_of, download, feeder, new_rig, pause, shortly, signed_in, while_locked,
+  with_server,
 }
 
 with scenarios
@@ -154,13 +155,18 @@ data Seat is Row { role: Text }
 
 // Downloads the log, and runs `meanwhile` between its first two batches.
 fn download_around(rig: Rig, meanwhile: fn()) -> Text {
+  download_pausing(rig, Period { from: none, to: none }, batch_size, meanwhile)
+}
+
+// Runs `meanwhile` once the file has this many rows. With 0, that's before the first batch is read.
+fn download_pausing(rig: Rig, wanted: Period, rows: Int, meanwhile: fn()) -> Text {
   var file = "", has_paused = false
   with db.Pool = db.new_pool(), db.Db = test_db.of_scene() {
     admin = test_db.owner(scenes.id_of("admin"))
     (site, _) = tables.Seats<Seat>.admit(admin, rig.site.trim_prefix("/sites/"))
-    write_log(site, Period { from: none, to: none }, text => {
+    write_log(site, wanted, text => {
       file.add(text)
-      if file.lines().size > batch_size and not has_paused {
+      if file.lines().size > rows and not has_paused {
         has_paused = true
         meanwhile()
       }
@@ -295,5 +301,69 @@ test "a download keeps an isolation's saved rows, whatever happens to it meanwhi
     at_start = job.manager.get("{job.a.site}/log.csv").body
     expect columns_of(at_start, ["result"]).has("dead")
     expect download_around(job.a, () => _ = (job.read(job.a), job.close())) == at_start
+  })
+}
+
+// ## A period
+
+test "a period of several batches has each entry once" {
+  with_server(() => {
+    admin = signed_in("admin")
+    rig = new_rig(admin, "depot")
+    _ = rig.pass()
+    from = pause()
+    expect rig.read_dead() == 2
+
+    // These have the first test's time, so a whole batch has nothing that's in the period.
+    add_passed_tests(1100)
+    expect rig.read_dead() == 1103
+    expect scenes.download_period(admin, rig.site, from, none, ["id"]) == ["1", "2", "1102", "1103"]
+    expect scenes.download_period(admin, rig.site, none, from, ["id"])
+      == ["1"] + List.filled_by(1100, i => "{i + 3}")
+  })
+}
+
+test "a period leaves out a reading that was still being saved, whose first test it lacks" {
+  with_server(() => {
+    job = scenes.new_job(signed_in("admin"))
+    _ = job.a.pass()
+    from = pause()
+    expect job.b.read_dead() == 3
+
+    // Reading 4 waits for its first test's row.
+    (_, stalled, file) = tasks.all(
+      () => while_locked("select id from proving_test for update", () => wait(1s)),
+      () => shortly(() => job.a.read_dead()),
+      () => {
+        wait(200ms)
+        expect job.b.pass() == 5
+        download_pausing(job.a, Period { from, to: none }, 0, () => wait(1s))
+      },
+    )
+    expect stalled == 4
+    expect columns_of(file, naming) == ["3|failed||", "5|passed||"]
+  })
+}
+
+test "a period's reading is provisional if its second test was still being saved" {
+  with_server(() => {
+    job = scenes.new_job(signed_in("admin"))
+    expect (job.a.pass(), job.a.read_dead(), job.b.pass(), job.b.read_dead()) == (2, 3, 4, 5)
+    to = pause()
+    source_id = scenes.new_source(job.manager, job.a.site)
+
+    // Test 6 waits for its source, and test 7 takes the file past it.
+    (_, stalled, file) = tasks.all(
+      () => while_locked("select id from source where id = {source_id} for update", () => wait(1s)),
+      () => shortly(() => Rig { ..job.a, source_id }.pass()),
+      () => {
+        wait(200ms)
+        expect job.b.pass() == 7
+        download_pausing(job.a, Period { from: none, to }, 0, () => wait(1s))
+      },
+    )
+    expect stalled == 6
+    expect columns_of(file, naming)[1..]
+      == ["2|passed||", "3|provisional|2|", "4|passed||", "5|accepted|4|7", "7|passed||"]
   })
 }

@@ -6,6 +6,8 @@ import server/http
 // An end that's none is open.
 pub data Period { from: Moment?, to: Moment? }
 
+pub fn Period.is_all_time(self) -> Bool { @from is none and @to is none }
+
 pub fn Period.has(self, taken_at: Moment) -> Bool {
   if @from is some(from) and taken_at < from { return false }
   if @to is some(to) and taken_at >= to { return false }

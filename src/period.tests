@@ -1,5 +1,5 @@
 import server/scenarios { Reply, TestClient, becomes_true, wait }
-import ./scenes { Job, Rig, columns_of, download, new_rig, signed_in, with_server }
+import ./scenes { Job, Rig, columns_of, download, new_rig, pause, signed_in, with_server }
 
 with scenarios
 
@@ -46,13 +46,6 @@ test "each time that the log can write is read back" (seconds: u32, micros: u32)
 
 // `t1` is between the first two jobs, and `t2` between the last two.
 data Day { manager: TestClient, b: Rig, t1: Moment, t2: Moment }
-
-fn pause() -> Moment {
-  wait(1s)
-  now = Clock.now()
-  wait(1s)
-  now
-}
 
 fn do_three_jobs(during_second: fn()) -> Day {
   manager = signed_in("admin")

@@ -215,6 +215,27 @@ pub fn download(manager: TestClient, site: Str, columns: [Str]) -> List<Text> {
   columns_of(reply.body, columns)
 }
 
+pub fn download_period(
+  manager: TestClient,
+  site: Str,
+  from: Moment?,
+  to: Moment?,
+  columns: [Str],
+) -> List<Text> {
+  ends = [from.map(at => "from={time.format(at)}"), to.map(at => "to={time.format(at)}")]
+  reply = manager.get("{site}/log.csv?{ends.filter_map(end => end).join("&")}")
+  expect reply.status() == 200
+  columns_of(reply.body, columns)
+}
+
+// Returns a time that's after every entry so far, and before the next.
+pub fn pause() -> Moment {
+  wait(1s)
+  now = Clock.now()
+  wait(1s)
+  now
+}
+
 // Sends a statement straight to the database, as a faulty route or another program could, and
 // returns whether this rule refused it.
 pub fn breaks(rule: Str, statement: sql.Statement) -> Bool {
