@@ -367,3 +367,25 @@ test "a period's reading is provisional if its second test was still being saved
       == ["2|passed||", "3|provisional|2|", "4|passed||", "5|accepted|4|7", "7|passed||"]
   })
 }
+
+test "a period leaves out a dead row that was still being saved, whose readings it lacks" {
+  with_server(() => {
+    job = scenes.new_job(signed_in("admin"))
+    _ = (job.a.pass(), job.read(job.a))
+    from = pause()
+    expect job.b.pass() == 6
+
+    // Test 7 and its dead row, 8, are saved before the first batch is read.
+    (_, stalled, file) = tasks.all(
+      stall_changes,
+      () => shortly(() => job.a.pass()),
+      () => {
+        wait(200ms)
+        expect job.b.pass() == 9
+        download_pausing(job.a, Period { from, to: none }, 0, () => wait(1s))
+      },
+    )
+    expect stalled == 7
+    expect columns_of(file, ["id", "result"]) == ["6|passed", "9|passed"]
+  })
+}

@@ -26,7 +26,8 @@ pub fn Excerpt.end_id(self) -> Int { @last_ids.values().max() else 0 }
 
 // Call this in a snapshot.
 pub fn find(edit tx: Tx, site: Tenant, period: Period) -> Excerpt {
-  evidence = find_named_tests(edit tx, site, period)
+  reading_ids = find_proving_readings(edit tx, site, period)
+  evidence = reading_ids + find_named_tests(edit tx, site, period, reading_ids)
   spans = find_spans(edit tx, site, period, evidence)
   Excerpt {
     period,
@@ -36,13 +37,33 @@ pub fn find(edit tx: Tx, site: Tenant, period: Period) -> Excerpt {
   }
 }
 
-// Returns the tests from other times that the period's readings name.
-fn find_named_tests(edit tx: Tx, site: Tenant, period: Period) -> List<Int> {
+// Returns the readings from other times that the period's `dead` rows rest on. Each was its point's
+// latest as that row was logged.
+fn find_proving_readings(edit tx: Tx, site: Tenant, period: Period) -> List<Int> {
+  tx.all<Int>("""
+    select distinct latest.id
+    from (
+      select id, isolation_id from {access.changes_at(site)}
+      where status = 'dead' and {taken_in(period)}
+    ) dead
+    join {access.isolations_at(site)} on isolation.id = dead.isolation_id
+    cross join unnest(isolation.points) point (name)
+    cross join lateral (
+      select reading.id, reading.taken_at from {access.readings_at(site)}
+      where counts_for = dead.isolation_id and conductor = point.name and -reading.id > -dead.id
+      order by -reading.id limit 1
+    ) latest
+    where not ({taken_in(period)})
+    """)
+}
+
+// Returns the tests from other times that the period's readings name, or that these do.
+fn find_named_tests(edit tx: Tx, site: Tenant, period: Period, reading_ids: [Int]) -> List<Int> {
   tx.all<Int>("""
     select id from {access.tests_at(site)}
     where not ({taken_in(period)}) and id in (
       select unnest(array[test_before_id, test_after_id]) from {access.readings_at(site)}
-      where {taken_in(period)})
+      where ({taken_in(period)} or id = any({reading_ids})))
     """)
 }
 
@@ -58,7 +79,8 @@ fn find_spans(edit tx: Tx, site: Tenant, period: Period, evidence: [Int]) -> Lis
         select id, meter_id from {access.tests_at(site)}
         where ({taken_in(period)} or id = any({evidence}))
         union all
-        select id, meter_id from {access.readings_at(site)} where {taken_in(period)}
+        select id, meter_id from {access.readings_at(site)}
+        where ({taken_in(period)} or id = any({evidence}))
         union all
         select id, null from {access.changes_at(site)} where {taken_in(period)}
       ) entry

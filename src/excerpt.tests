@@ -48,3 +48,39 @@ test "a period goes by each entry's time, even if the clock was set back" {
     expect job.rows(from, to) == "2|passed 3|failed 5|failed"
   })
 }
+
+test "a dead row comes with the readings that made it dead, and with their tests" {
+  with_server(() => {
+    job = new_job(signed_in("admin"))
+    _ = (job.a.pass(), job.read(job.a, ["L1-E"]), job.a.pass())
+    _ = (job.read(job.a, ["L1-E", "Stray"]), job.a.pass(), job.a.pass())
+    _ = (job.b.pass(), job.read(job.b, ["L2-E", "L3-E"]))
+    from = pause()
+    expect job.b.pass() == 12
+    to = pause()
+
+    // Checking a point again doesn't change what the first dead row rests on.
+    _ = (job.c.pass(), job.read(job.c, ["L2-E"]), job.c.pass())
+    second = pause()
+    _ = job.close()
+    expect job.rows(from, to)
+      == "4|passed 5|accepted 7|passed 9|passed 10|accepted 11|accepted 12|passed 13|dead"
+    expect job.rows(to, second)
+      == "4|passed 5|accepted 7|passed 9|passed 11|accepted 12|passed "
+        + "14|passed 15|accepted 16|unproved 17|passed 18|dead"
+    expect job.rows(second, none) == "19|closed"
+  })
+}
+
+test "an isolation that ran out is closed in the period of its end, however late that's logged" {
+  with_server(() => {
+    job = new_job(signed_in("admin"), minutes: 1)
+    from = pause()
+    job.run_out_unnoticed()
+    _ = job.a.pass()
+    to = pause()
+    _ = (job.a.pass(), job.close())
+    expect job.rows(from, to) == "2|passed 4|closed"
+    expect job.rows(to, none) == "3|passed"
+  })
+}
