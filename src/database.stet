@@ -515,5 +515,21 @@ pub Migrations is db.Schema {
           execute function status_is_true()
         """,
     ),
+    // With these, finding a period takes as long however much the log has from other times.
+    db.step(
+      "index_tests_by_time",
+      "create index concurrently if not exists test_by_time on proving_test (site_id, taken_at)",
+    ),
+    db.step(
+      "index_readings_by_time",
+      "create index concurrently if not exists reading_by_time on reading (site_id, taken_at)",
+    ),
+    db.step(
+      "index_changes_by_time",
+      """
+        create index concurrently if not exists change_by_time
+          on isolation_change (site_id, taken_at)
+        """,
+    ),
   ]
 }
