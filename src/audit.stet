@@ -92,15 +92,19 @@ fn write_log(site: Tenant, wanted: Period, add: fn(Str) fails error.Error) {
   var sheet = csv.Writer.for_people(','), last_id = plan.after_id
   sheet.write_header<Line>()
   add("\u{feff}")  // Without this mark, Excel garbles letters outside ASCII.
+  add(sheet.take_text())
   loop {
     batch = tasks.limit_waits(30s, () => lines_after(site, last_id, plan.start))
     for line in batch {
       last_id = line.id
       shown = plan.shown(line) else continue
       sheet.write_record(shown) catch e { panic("every Line can be written: {e}") }
+
+      // A batch can come to 20 MB. Written in one go, that could pass a request's limit on CPU
+      // time.
+      add(sheet.take_text())
     }
 
-    add(sheet.take_text())
     if batch.size < batch_size { return }
   }
 }

@@ -2,8 +2,8 @@ import server/scenarios { becomes_true, move_clock, wait }
 import server/tables { Admits }
 import server/test_db
 import ./scenes {
-  Rig, breaks, columns_of, download, feeder, new_rig, pause, shortly, signed_in, while_locked,
-  with_server,
+  Rig, all_columns, breaks, columns_of, download, feeder, new_rig, pause, shortly, signed_in,
+  while_locked, with_server,
 }
 
 with scenarios
@@ -52,13 +52,6 @@ test "the log has a site's tests and readings in order, and no other site's" {
       == admin.get("{rig.site}/readings/2").text_at("taken_at")
   })
 }
-
-const all_columns: List<Str> = [
-  "id", "taken_at", "kind", "meter", "measured_volts", "result", "source", "nominal_volts",
-  "tolerance_volts", "conductor", "max_dead_volts", "window_minutes", "test_before_id",
-  "test_after_id", "reason", "decided_at", "supervisor_told_at", "supervisor_email", "site_id",
-  "site", "isolation_id", "circuit", "permit", "points",
-]
 
 test "each row has the site's id and its present name" {
   with_server(() => {

@@ -1,10 +1,12 @@
 // The whole service against a plain model of the spec, and under faults.
 import json
 import random
+import time
 import server/scenarios { TestClient, becomes_true, checkpoint, move_clock, wait }
 import server/test_db
 import ./scenes {
-  Job, Rig, download, new_job, new_key, new_meter, new_rig, new_site, signed_in, with_server,
+  Job, Rig, columns_of, download, new_job, new_key, new_meter, new_rig, new_site, signed_in,
+  with_server,
 }
 import ./values { Volts }
 
@@ -393,6 +395,7 @@ fn check_isolation_against_model(shift: Shift) {
     lapses = mails.filter(mail => mail.body.contains("ran out of time"))
     expect lapses.map(mail => ["L1", "L2"].filter(point => mail.body.words().has(point)))
       == if shift.has_lapsed() { [shift.unproved(end)] } else { [] }
+    check_periods_against_model(job)
   })
 }
 
@@ -426,6 +429,66 @@ test "those shifts reach each change of status, each way of closing and each kin
   }
 
   expect seen.size == 10 and seen.all((_, count) => count >= 3)
+}
+
+// ## A period of that shift's log
+
+data Logged { id: Text, taken_at: Moment, result: Text, point: Text, tests: List<Text> }
+
+fn logged_in(file: Str) -> List<Logged> {
+  columns_of(file, [
+    "id", "taken_at", "result", "isolation_id", "conductor", "test_before_id", "test_after_id",
+  ])
+    .map(line => {
+      [id, at, result, isolation_id, conductor, before, after] =
+        line.split('|').list() else panic("there are seven")
+      Logged {
+        id,
+        taken_at: time.parse(at) else panic("it isn't a time"),
+        result,
+        point: if isolation_id.is_empty() { "" } else { conductor },
+        tests: [before, after],
+      }
+    })
+}
+
+// Returns the ids that the ticket and rules 8 and 10 put in a period's file.
+fn modeled_period(log: [Logged], from: Moment?, to: Moment?) -> Set<Text> {
+  var ids = Set<Text>()
+  for at, entry in log {
+    if from is some(start) and entry.taken_at < start { continue }
+    if to is some(end) and entry.taken_at >= end { continue }
+    ids.add(entry.id)
+    if entry.result != "dead" { continue }
+    for point in ["L1", "L2"] {
+      reading = log[..at].last_where(earlier => earlier.point == point) else panic("it was read")
+      expect reading.result == "accepted"
+      ids.add(reading.id)
+    }
+  }
+
+  for entry in log {
+    if ids.has(entry.id) { ids.extend(entry.tests) }
+  }
+
+  ids
+}
+
+// Cuts the log at each change of status, and at the entry that's five rows on.
+fn check_periods_against_model(job: Job) {
+  whole = job.manager.get("{job.a.site}/log.csv").body
+  (log, rows) = (logged_in(whole), columns_of(whole, scenes.all_columns))
+  for at, entry in log {
+    if not ["unproved", "dead", "live", "closed"].has(entry.result) { continue }
+    later = log.get(at + 5).map(other => other.taken_at)
+    periods: List<(Moment?, Moment?)> = [(none, entry.taken_at), (entry.taken_at, later)]
+    for (from, to) in periods {
+      if from == to { continue }
+      ids = modeled_period(log, from, to)
+      expect scenes.download_period(job.manager, job.a.site, from, to, scenes.all_columns)
+        == rows.filter(row => ids.has(row.cut('|').0))
+    }
+  }
 }
 
 // ## Faults

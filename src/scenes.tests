@@ -197,6 +197,13 @@ pub fn Job.points(self, field: Str = "status") -> Text {
   List.filled_by(3, at => copy shown.json_at("points.{at}.{field}").trim_chars("\"")).join(" ")
 }
 
+pub const all_columns: List<Str> = [
+  "id", "taken_at", "kind", "meter", "measured_volts", "result", "source", "nominal_volts",
+  "tolerance_volts", "conductor", "max_dead_volts", "window_minutes", "test_before_id",
+  "test_after_id", "reason", "decided_at", "supervisor_told_at", "supervisor_email", "site_id",
+  "site", "isolation_id", "circuit", "permit", "points",
+]
+
 // Returns these columns of a CSV file, with a line of text for each row.
 pub fn columns_of(file: Str, columns: [Str]) -> List<Text> {
   var reader = csv.named_reader(file, ','), lines = List<Text>()

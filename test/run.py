@@ -16,6 +16,8 @@ import time
 import uuid
 from concurrent.futures import ThreadPoolExecutor
 from copy import copy as clone
+from datetime import datetime, timedelta, timezone
+from urllib.parse import urlencode
 
 FIRST_PORT = int(os.environ["PORT"])
 PORTS, RELAY_PORT = [FIRST_PORT, FIRST_PORT + 1], FIRST_PORT + 2
@@ -72,7 +74,7 @@ def call(token, method, path, body=None, copy=0, key=None):
     text = response.read().decode("utf-8-sig")
     connection.close()
     assert response.status < 300, (method, path, response.status, text)
-    return text if path.endswith(".csv") else json.loads(text)
+    return text if "/log.csv" in path else json.loads(text)
 
 
 class Rig:
@@ -108,8 +110,23 @@ class Rig:
         reading = {"conductor": conductor, "measured_volts": volts, "isolation_id": isolation_id}
         return call(self.key, "POST", f"{self.site}/readings", reading, **how)
 
-    def log(self):
-        return list(csv.DictReader(io.StringIO(call(self.manager, "GET", f"{self.site}/log.csv"))))
+    def log(self, period=()):
+        query = urlencode({end: at.isoformat() for end, at in zip(["from", "to"], period)})
+        path = f"{self.site}/log.csv?{query}".rstrip("?")
+        return list(csv.DictReader(io.StringIO(call(self.manager, "GET", path))))
+
+
+def time_of(line):
+    return datetime.fromisoformat(line["taken_at"].replace("Z", "+00:00"))
+
+
+def check_period(log, period, before):
+    """`before` is the whole log, from before the period was downloaded."""
+    ids = [int(line["id"]) for line in log]
+    assert ids == sorted(set(ids))
+    assert {int(line["id"]) for line in before if period[0] <= time_of(line) < period[1]} <= set(ids)
+    named = {line[side] for line in log for side in ["test_before_id", "test_after_id"]}
+    assert {int(i) for i in named if i} <= set(ids)
 
 
 def each_reading_gets_the_tests_beside_it(rig, pool):
@@ -285,7 +302,11 @@ def dead_rows_have_their_readings_while_meters_race(first, pool):
     posting = [pool.submit(prove_points, n) for n in range(4)]
     logs = []
     while not all(meter.done() for meter in posting):
-        logs.append(first.log())
+        whole = first.log()
+        now = datetime.now(timezone.utc)
+        period = (now - timedelta(milliseconds=30), now + timedelta(milliseconds=len(logs) % 20))
+        logs += [whole, first.log(period)]
+        check_period(logs[-1], period, whole)
     for meter in posting:
         meter.result()
 
@@ -321,6 +342,12 @@ def the_largest_isolations_are_listed_logged_and_mailed(rig):
     log = rig.log()
     assert history(log, ids[-1]) == ["unproved", "dead", "live", "closed"]
     assert [line["points"].split("\n") for line in log if line["points"]] == [points] * (BATCH + 4)
+
+    # The last test and the dead row have the same time, and rest on all 50 readings and a test.
+    dead_at = next(at for at, line in enumerate(log) if line["result"] == "dead")
+    moment = time_of(log[dead_at])
+    assert rig.log((moment, moment + timedelta(microseconds=1))) == log[dead_at - 52 : dead_at + 1]
+    assert rig.log((time_of(log[0]), moment)) == log[:dead_at]
 
 
 socketserver.ThreadingTCPServer.allow_reuse_address = True
