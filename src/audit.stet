@@ -130,6 +130,23 @@ fn plan_download(edit tx: Tx, site: Tenant, wanted: Period) -> Plan {
 // An excerpt lacks the evidence for whatever was still being saved as it was found. So there each
 // meter's entries end at the last that was found.
 fn Plan.shown(self, line: Line) -> Line? {
+  // A period's file has exactly its own entries and their evidence, if they were saved in time.
+  claim if @excerpt is some(found) and not line.was_unsaved(@last_changes) {
+    (result is not none)
+      == (line.id <= found.end_for(line.meter)
+        and (period.is_in(found.period, line.taken_at) or found.evidence.has(line.id)))
+  }
+
+  // A row reads as it was fetched, unless it names a second test that wasn't found. Then it names
+  // none.
+  claim if @excerpt is some(found) and result is some(shown) {
+    if line.test_after_id is some(id) and id > found.end_for(line.meter) {
+      shown.test_after_id is none and shown.result == "provisional"
+    } else {
+      shown == line
+    }
+  }
+
   if line.was_unsaved(@last_changes) { return none }
   found = @excerpt else return line.as_of(@start.end_id)
   end_id = found.end_for(line.meter)

@@ -19,6 +19,13 @@ pub data Asked { from: Text?, to: Text? }
 pub Asked is http.Query { null_is_none = false }
 
 pub fn Asked.period(self) -> Period {
+  // An end is only open if it was left out, and a period is never backward or of no length.
+  claim if succeeds {
+    (result.from is none, result.to is none) == (@from is none, @to is none)
+  }
+
+  claim if succeeds and result.from is some(start) and result.to is some(end) { start < end }
+
   from = @from.map(text => read_end("from", text))
   to = @to.map(text => read_end("to", text))
   if from is some(start) and to is some(end) and end <= start {
@@ -45,4 +52,21 @@ fn parse_time(text: Str) -> Moment? {
   is_leap_second = text.contains(":60")
   if is_leap_second or not ".000000".bytes.starts_with(places) { return none }
   time.parse(text)
+}
+
+// ## The ticket's words, which share no code with the rule
+
+pub spec fn is_in(period: Period, taken_at: Moment) -> Bool {
+  (if period.from is some(from) { from.micros() <= taken_at.micros() } else { true })
+    and (if period.to is some(to) { taken_at.micros() < to.micros() } else { true })
+}
+
+// Periods that meet, as months do, share no moment and lose none between them.
+pub proof fn periods_meet_exactly(from: Moment, cut: Moment, to: Moment, taken_at: Moment) {
+  require from < cut < to
+
+  spec is_earlier = Period { from, to: cut }.has(taken_at)
+  spec is_later = Period { from: cut, to }.has(taken_at)
+  claim not (is_earlier and is_later)
+  claim (is_earlier or is_later) == Period { from, to }.has(taken_at)
 }
