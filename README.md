@@ -5,7 +5,8 @@ posts a proving test on a known live source, then an absence-of-voltage reading,
 The reading is `provisional` until the second test passes, and then `accepted`. It's `failed`, and
 the site's supervisor is mailed, if the meter's nearest test on either side of it fails or isn't
 within the window. An isolation gives one verdict for a whole circuit, from the readings on all of
-its points. Safety managers download each site's log as CSV. NOTES.md has the finer rules.
+its points. Safety managers download each site's log, or one period of it, as CSV. NOTES.md has the
+finer rules.
 
 ## Running it
 `stet release` builds it into out/. It needs Postgres 14 or later, and creates its own tables. Any
@@ -54,6 +55,10 @@ Or prove a whole circuit dead, and download the log:
     manager $site/isolations/$id
     manager $site/log.csv
 
+To download one month, such as March 2027 in UTC, end it at the first moment of the next:
+
+    manager "$site/log.csv?from=2027-03-01T00:00:00Z&to=2027-04-01T00:00:00Z" -o march.csv
+
 ## Routes
 Send a session's token or a meter's key as a bearer token. SITE stands for `/sites/:site`, and
 another site's path gets 404. Lists take `limit` and `after`, and return `items` and `next`. A
@@ -69,7 +74,7 @@ minutes.
 | `POST SITE/isolations/:id/close` | manager | |
 | `GET SITE/isolations`, `GET SITE/isolations/:id` | meter, manager | `?status=`, for the list, which is newest first |
 | `GET SITE/sources` | meter, manager | |
-| `GET SITE/log.csv` | manager | |
+| `GET SITE/log.csv` | manager | `?from=` and `?to=`, for one period. Either can be left out |
 | `POST /sites`, `GET /sites` | any account | `name`, `supervisor_email`, `window_minutes`, and optionally `max_dead_volts` |
 | `GET SITE`, `PATCH SITE` | manager | any of `name`, `supervisor_email`, `window_minutes` |
 | `POST SITE/sources`, `DELETE SITE/sources/:id` | manager | `name`, `nominal_volts`, `tolerance_volts`. Deleting retires it |
@@ -88,6 +93,9 @@ minutes.
 one with a retry. A retry is never logged again, even if the meter has been given a new key. For a
 day it gets the first entry back, and later it gets 409 `already_done`. A meter should wait for each
 reply before it posts the next, since entries are timed and ordered as they arrive.
+
+**If a reading gets 404 for its `isolation_id`, post it again at once,** with the right id or with
+none. It wasn't logged, whatever it measured, so nobody was mailed and no isolation became `live`.
 
 **When a manager leaves, replace each meter's key that they have seen.** Removing them doesn't end
 those keys, and with a copy of one they could still read the site's readings and post as that meter.
@@ -109,6 +117,20 @@ Each row of the CSV has `site_id`, as it's written in the site's path, and `site
 download began. The CSV puts an apostrophe before text that a spreadsheet would run as a formula or
 change as a number, so the conductor `-Q1` is written `'-Q1`.
 
+## Downloading a period
+An entry of any kind is in the period if its `taken_at` is at or after `from`, and before `to`. Each
+is a time such as `2027-03-01T00:00:00Z`, with up to six decimal places. It may have an offset such
+as `+01:00` in place of the `Z`, and a URL writes that as `%2B01:00`. Anything else gets 400, which
+names the `field`, and so does a `to` that isn't later than `from`.
+
+**If a period begins or ends in the middle of a job, its file has a few rows from outside it.** They
+are the readings that its `dead` rows rest on, and the tests that its readings name, so the file is
+evidence on its own. Their `taken_at` tells them apart. If you join two files, drop repeated ids.
+
+In a log of 2.3 million entries, a month of 62,000 took under 2 seconds, and the whole log about 25.
+Finding a period's rows takes about 2 seconds for each million, and has 30 seconds. So for more than
+about ten million entries, ask for several periods or for the whole log.
+
 ## Isolations
 A reading *counts* for the isolation that it names, whichever meter took it, unless that's already
 closed. It's on a point if its conductor is exactly that name. One that's late or on no point is
@@ -129,6 +151,7 @@ time while it's `unproved`, the supervisor gets a mail with the points that were
 The log has an `isolation` row for the opening and for each change, whose `result` is the new status.
 The last four columns are `isolation_id`, `circuit`, `permit` and `points`, one to a line. A reading
 that names an isolation fills the first three, and it counted unless it follows the `closed` row.
+That row may be in an earlier period's file.
 
 ## What's proved, and what isn't
 A proof can see which values a statement is given and what's done with its rows, but not what the
@@ -180,6 +203,16 @@ are the nearest.
 
 Finding its points, their latest readings and any voltage is only tested, and checked by the database.
 
+**Proved, of a period** (src/period.stet and src/audit.stet):
+- An accepted period is open just at an end that was left out, and ends later than it begins. Two
+  that meet share no moment, and lose none between them.
+- Of the entries that are fetched and were found to be saved in time, the step that chooses rows
+  keeps exactly those that were taken in the period or were found as its evidence.
+- It leaves each as it was fetched, except that a reading is shown as provisional if its second test
+  comes after the last entry that was found for its meter.
+
+Reading the two times, fetching the entries and finding the evidence are only tested.
+
 **Proved, of keeping sites apart** (src/main.stet and src/access.stet):
 - On every route, a site's settings, managers, sources, meters, tests, readings and isolations are
   only asked for by a site that was found for the caller's own key or membership, or that they've
@@ -221,4 +254,6 @@ statement. It doesn't cover the list in `GET /sites`, the background jobs, or a 
   model of the ticket is compared with its status, its points, its rows and its mail.
 - When a subject begins "STOP WORK", what `?status=` lists, and closing an isolation on time.
 - That each `dead` row in a download has its accepted readings in the same file.
+- That a period's file has each of its entries once, and just the evidence that they need, even
+  while meters are posting. A plain model cuts the whole log, and is compared with each file.
 - Accounts, and two copies of the built server racing each other.
