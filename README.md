@@ -164,12 +164,12 @@ statement does. So each one stops at the SQL, where the database's checks and th
   that were found for it passed, are the same meter's, and lie on either side of it within the
   window. One test never stands for both.
 - It's judged failed at once if it shows a voltage, which comes before every other reason, or if the
-  test before it is missing or failed, or the one after it failed within the window. Otherwise it's
-  provisional until its window closes, and failed from then on. Each reason is given exactly when
-  it's the first that applies.
+  test before it is missing or failed, or the one after it failed within the window. With no second
+  test in time, it's provisional until its window closes, and failed from then on. Each reason is
+  given exactly when it's the first that applies.
 - Whatever the clock said, a reading is never judged accepted by a failed test, nor left waiting by
   one that its meter took later.
-- No test that's timed after a failure can get a reading judged accepted. That leaves out
+- Once a reading is judged failed, no later test can get it judged accepted. That isn't proved for
   `test_failed_after`, which stays failed because the database won't change a verdict.
 
 **Proved, of what's saved** (src/proving_tests.stet, src/readings.stet and src/settling.stet):
@@ -179,48 +179,50 @@ statement does. So each one stops at the SQL, where the database's checks and th
 - A reading is judged as it was saved, by the saved test that it names as its first, and by the test
   that has just been saved. Each new test is tried on every waiting reading that was found for its
   meter, and isn't timed until those have been fetched.
-- Every verdict is handed to the one statement that saves verdicts. That's told to accept a reading
-  only if it's dead and both of those tests passed within the window. It's told to fail one only for
-  a reason that's true of it and those tests, and to name a second test only if that accepted or
-  spoiled it.
-- The step that saves a verdict asks for the supervisor's mail exactly when that's a failure.
+- Every verdict is sent to be saved. It accepts a reading only if that's dead and both of those tests
+  passed within the window. It fails one only for a true reason, and names a second test only if
+  that accepted or spoiled it.
+- The supervisor's mail is asked for exactly when the verdict is a failure.
 
-These don't show that a query finds the right rows or locks them, or that the tests that were found
-are the nearest.
+These don't show that a query finds the right rows or locks them, that the tests that were found are
+the nearest, or that a verdict is written to its row as it was sent.
 
 **Proved, of isolations** (src/circuit.stet and src/isolating.stet, and the two routes for meters):
 - One that isn't closed is judged `live` exactly if a voltage was found for it, and `dead` exactly if
-  none was and each point that was found shows an accepted reading. No points are never enough.
-- The function that gives the status to show says `closed` exactly if that's saved or `ends_at` has
-  passed, and otherwise gives the saved one.
+  none was and each point that was found shows an accepted reading. With no points, it's never `dead`.
+- The status to show is `closed` once `ends_at` has passed, and until then it's the saved one. That
+  the routes show it is only tested.
 - A post asks to lock the isolation that its reading names, or that its meter's waiting readings
-  count for, before it's timed. Each that's still open is judged again after the post's verdicts,
-  and no post is timed past the end of one that it can change.
-- That judgment is handed to the step that saves a status exactly if it's a change. Nothing else
-  asks that step for any status but `closed`.
-- An isolation isn't closed as out of time before its end. That step gives its row the time
-  `ends_at`, and asks for the mail exactly if it was `unproved`, with the points that weren't accepted.
+  count for. Each that's found to be open is judged again after the post's verdicts.
+- The new status is sent to be saved exactly if it's a change. Any other change can only close it.
+- An isolation doesn't run out before `ends_at`. When it does, its `closed` row is given that time.
+  The mail is asked for exactly if it was `unproved`, with the points that weren't accepted.
 
-Finding its points, their latest readings and any voltage is only tested, and checked by the database.
+It's only tested that every open isolation is found to be open, and that a post is timed after they
+are locked and before they end. So it isn't proved that a reading counts exactly when it should.
+Finding the points, their latest readings and any voltage is only tested too. The database checks
+both which readings count and what's found for them.
 
 **Proved, of a period** (src/period.stet and src/audit.stet):
-- An accepted period is open just at an end that was left out, and ends later than it begins. Two
-  that meet share no moment, and lose none between them.
-- Of the entries that are fetched and were found to be saved in time, the step that chooses rows
-  keeps exactly those that were taken in the period or were found as its evidence.
-- It leaves each as it was fetched, except that a reading is shown as provisional if its second test
-  comes after the last entry that was found for its meter.
+- A period is only open at an end that was left out, and it ends later than it begins. Two that meet
+  share no moment and lose none, though their files can share rows of evidence.
+- A fetched entry that's found to have been saved in time is kept exactly if it was taken in the
+  period, or was found as its evidence.
+- It's kept as it was fetched, except that a reading is shown as provisional if its second test is
+  found to have been saved too late for the file.
 
-Reading the two times, fetching the entries and finding the evidence are only tested.
+Reading the two times, fetching the entries, telling which were saved in time, finding the evidence
+and writing the file are only tested. So it isn't proved that a file is complete.
 
 **Proved, of keeping sites apart** (src/main.stet and src/access.stet):
-- On every route, a site's settings, managers, sources, meters, tests, readings and isolations are
-  only asked for by a site that was found for the caller's own key or membership, or that they've
+- A request only asks for the settings, managers, sources, meters, tests, readings and isolations of
+  the caller's own site. That's the one that was found for their key or membership, or that they've
   just added. A key is refused unless its site is the one in the path.
 - A test or a reading is only added for the meter that was let in during the same transaction.
 
 That trusts the server library to identify the caller, to find their site, and to add it to each
-statement. It doesn't cover the list in `GET /sites`, the background jobs, or a retry's stored reply.
+statement. It doesn't cover the list in `GET /sites`, the background jobs, a retry's stored reply, or
+which meter's key is replaced or revoked.
 
 **Checked by the database,** whichever route, job or other program writes:
 
@@ -232,7 +234,7 @@ statement. It doesn't cover the list in `GET /sites`, the background jobs, or a 
 | Either is added | No other of its kind from that meter has the same fingerprint, which the server makes from the `Idempotency-Key` and the measurement |
 | A reading is accepted | It showed no voltage, and names a passing test of its meter on each side, within the window. The meter has no failed test between those, unless the reading is an older build's or another program's |
 | A reading is failed | Its reason is true, by all of the meter's tests that are saved by then. For `no_test_before` and `no_test_after`, it's enough that none passed |
-| An isolation or a row about it is added, its status changes, or a reading names it | Its status is the last one in the log. Unless that's `closed`, it's true by all of the readings that are saved by then |
+| An isolation or a row about it is added, its status changes, or a reading that names it is added | Its status is the last one in the log. Unless that's `closed`, it's true by all of the readings that are saved by then |
 | A row is changed | No verdict, measurement, site's limit or reading's isolation changes. An isolation keeps its circuit, permit, points, times and rows in the log, and a closed one stays closed. A source can only be retired or put back, and a meter can only change its key |
 | A row is deleted | It isn't an entry in the log, an isolation, a source or a meter |
 
