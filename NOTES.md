@@ -1,10 +1,7 @@
 # Notes
 
 ## Open questions
-1. **May a period's file have the few rows from other times that its own rows rest on?** The ticket
-   says that it leaves out the work of other times. But a period can begin or end in the middle of a
-   job, and a strict cut would then break rules 8 and 10. So those rows are kept, and only their
-   `taken_at` tells them apart. Two months' files can therefore share a row.
+None.
 
 ## Rules that must always hold
 1. A proving test passes only if the measured voltage is within the source's tolerance of its
