@@ -1,0 +1,1 @@
+// A voltage as a meter sent it.
