@@ -1,6 +1,9 @@
 // Voltages that a meter sends with more places than the log has.
+import decimal { Unbounded }
+import random
 import server/scenarios { Reply, becomes_true, checkpoint }
 import ./scenes { Rig, download, new_rig, signed_in, with_server }
+import ./values { ExactVolts, Volts }
 
 with scenarios
 
@@ -139,5 +142,66 @@ test "a voltage may be in quotes" {
     rig = new_rig(signed_in("admin"), "depot")
     _ = (rig.test_at(`"230"`), rig.read(`"-0.2000"`))
     expect logged(rig) == ["230.000|passed|", "-0.200|provisional|"]
+  })
+}
+
+// ## Any number that JSON can have
+
+// Returns a number that's at or near `edge`, with up to 33 places and perhaps an exponent.
+fn number_near(edge: Int, edit rng: random.Rng) -> Text {
+  millivolts = edge * 1000 + rng.below(3) - 1
+  tail = ["0", "9"][rng.below(2)].repeat(rng.below(30)) + ["", "0", "1", "5"][rng.below(4)]
+  digits = "0".repeat(8) + millivolts.abs().zero_pad(4) + tail + "0".repeat(rng.below(2))
+  true_point = 8 + millivolts.abs().zero_pad(4).size - 3
+  point = if rng.below(2) == 0 { true_point } else { 1 + rng.below(digits.size) }
+
+  var text: Text = if millivolts < 0 or (millivolts == 0 and rng.below(2) == 0) { "-" } else { "" }
+  text.add(digits[digits.skip(0, "0").clamp(0, point - 1)..point])
+  if point < digits.size { text.add(".{digits[point..]}") }
+  if point != true_point { text.add("{["e", "E"][rng.below(2)]}{true_point - point}") }
+  text
+}
+
+// The library compares numbers of any length exactly, and the server doesn't use that.
+fn compare(sent: Str, with_volts: ExactVolts) -> Int {
+  (Unbounded.read(sent) else panic("it's a number")).compare(Unbounded.of(with_volts))
+}
+
+fn is_within(sent: Str, middle: Volts, margin: Volts) -> Bool {
+  compare(sent, middle - margin) >= 0 and compare(sent, middle + margin) <= 0
+}
+
+// Expects the nearest voltage of three places that's no nearer to `middle` than what was sent.
+fn expect_rounded_away(sent: Str, middle: Volts, reply: Reply) {
+  shown = ExactVolts.read(reply.json_at("measured_volts")) else panic("it has three places")
+  if compare(sent, middle) >= 0 {
+    expect compare(sent, shown) <= 0 and compare(sent, shown - 0.001) > 0
+  } else {
+    expect compare(sent, shown) >= 0 and compare(sent, shown + 0.001) < 0
+  }
+}
+
+test "any number in range is logged, with the verdict of its exact value" (seed: u64) {
+  set_time_limit(10m)
+  with_server(() => {
+    rig = new_rig(signed_in("admin"), "depot")
+    sources: List<(Rig, Volts, Volts)> = [(rig, 230, 23), (rig.on_source("-48", "2"), -48, 2)]
+    var rng = random.new(seed), shown = List<Text>()
+    for edge in [0, 3, -3, 207, 230, 253, -46, -48, -50, 2_000_000, -2_000_000] {
+      sent = number_near(edge, edit rng)
+      (on_source, nominal, tolerance) = sources[if edge < 0 { 1 } else { 0 }]
+      (reading, proving) = (rig.read(sent), on_source.test_at(sent))
+      status = if is_within(sent, 0, 2_000_000) { 201 } else { 400 }
+      expect (reading.status(), proving.status()) == (status, status)
+      if status == 400 { continue }
+
+      expect (reading.json_at("reason") == `"voltage_present"`) == not is_within(sent, 0, 3)
+      expect proving.json_at("passed") == "{is_within(sent, nominal, tolerance)}"
+      expect_rounded_away(sent, 0, reading)
+      expect_rounded_away(sent, nominal, proving)
+      shown.extend([reading.json_at("measured_volts"), proving.json_at("measured_volts")])
+    }
+
+    expect download(signed_in("admin"), rig.site, ["measured_volts"]) == shown
   })
 }
