@@ -27,6 +27,8 @@ None.
     file.
 11. Every entry that was taken in a download's period, and saved before the download began, is in
     the file exactly once.
+12. Rounding never changes a verdict: no voltage above the limit is accepted, and no test outside its
+    tolerance passes.
 
 ## Other rules
 - A record is timed when it arrives, and a meter can't give a time of its own. That stops
@@ -50,6 +52,7 @@ None.
   the 0 V reading is accepted, and the supervisor is told of the other.
 - A meter's posts aren't limited, so one that's stuck can send the supervisor a mail for each
   reading.
+- A meter's voltage may be in quotes, if what's between them is a JSON number.
 - Both edges of a window count, and so do both edges of a tolerance.
 - One pair of tests can bracket any number of readings, and one test can end a bracket and begin the
   next. The two tests needn't use the same source.

@@ -62,8 +62,12 @@ To download one month, such as March 2027 in UTC, end it at the first moment of 
 ## Routes
 Send a session's token or a meter's key as a bearer token. SITE stands for `/sites/:site`, and
 another site's path gets 404. Lists take `limit` and `after`, and return `items` and `next`. A
-voltage has up to three decimal places, and one with more is refused. A window is 1 to 1,440
-minutes.
+window is 1 to 1,440 minutes. A voltage is at most 2,000,000 V in either polarity, and one that a
+manager states has up to three decimal places.
+
+A meter's `measured_volts` may have any number of places, and an exponent. It's judged as it was
+sent. It's logged and shown to three places, with a reading rounded away from zero, and a test away
+from its source's nominal voltage, so the log agrees with the verdict.
 
 | Route | Who | Body or query |
 |-|-|-|
@@ -93,6 +97,9 @@ minutes.
 one with a retry. A retry is never logged again, even if the meter has been given a new key. For a
 day it gets the first entry back, and later it gets 409 `already_done`. A meter should wait for each
 reply before it posts the next, since entries are timed and ordered as they arrive.
+
+**A post that gets 400 isn't logged, whatever it measured,** so a meter has to correct it and post it
+again at once. Until then it spoils no reading, nobody is mailed and no isolation becomes `live`.
 
 **If a reading gets 404 for its `isolation_id`, post it again at once,** with the right id or with
 none. It wasn't logged, whatever it measured, so nobody was mailed and no isolation became `live`.
@@ -157,7 +164,9 @@ That row may be in an earlier period's file.
 A proof can see which values a statement is given and what's done with its rows, but not what the
 statement does. So each one stops at the SQL, where the database's checks and the tests take over.
 
-**Proved, of the functions that decide** (src/voltage.stet and src/verdict.stet):
+**Proved, of the functions that decide** (src/measured.stet, src/voltage.stet and src/verdict.stet):
+- Rounding never changes whether a reading shows a voltage, or whether a test passes. That starts
+  from the two millivolts that the number was found to lie between. Finding them is only tested.
 - A proving test passes exactly when it's within the tolerance of the nominal voltage. On a source
   that passes the check for new sources, a voltage that counts as dead never passes.
 - A reading is judged accepted exactly when it shows no voltage above its limit, and the two tests
@@ -173,9 +182,9 @@ statement does. So each one stops at the SQL, where the database's checks and th
   `test_failed_after`, which stays failed because the database won't change a verdict.
 
 **Proved, of what's saved** (src/proving_tests.stet, src/readings.stet and src/settling.stet):
-- A test is saved with the voltage that the meter sent, and as passed exactly if that fits the
-  source that was looked up. A reading is saved with the voltage that was sent, and with the limit
-  and the window of the site that was looked up.
+- A test is saved with the voltage that the meter sent, as rounded for the source that was looked up,
+  and as passed exactly if that fits that source. A reading is saved with the voltage that was sent,
+  as rounded, and with the limit and the window of the site that was looked up.
 - A reading is judged as it was saved, by the saved test that it names as its first, and by the test
   that has just been saved. Each new test is tried on every waiting reading that was found for its
   meter, and isn't timed until those have been fetched.

@@ -8,6 +8,7 @@ import server/verbs { Verbs }
 import ./access { Meter, Tests }
 import ./entries { Entry, Fingerprint, Sent }
 import ./isolating
+import ./measured { Measured }
 import ./settling
 import ./sources { Source }
 import ./values { Volts }
@@ -20,7 +21,11 @@ pub fn add_routes(edit router: http.Router<Text>) {
   })
 }
 
-data NewTest is Json { source_id: Int, measured_volts: Volts }
+data NewTest is Json { source_id: Int, measured_volts: Measured }
+
+fn NewTest.measurement(self, source: Source) -> Text {
+  "{@source_id} {@measured_volts.as_test(source.nominal_volts)}"
+}
 
 data ProvingTest is Json, Row {
   id: Int,
@@ -32,33 +37,40 @@ data ProvingTest is Json, Row {
 }
 
 fn post_test(meter: Meter, edit tx: Tx, sent: Sent, new: NewTest) -> Created<ProvingTest> {
-  claim before add_test(_, _, added, _) { added == new }
+  claim before add_test(_, _, added, on_source, _) {
+    added == new
+      and any find_source(_, _, id) returned found { id == new.source_id and found == on_source }
+  }
 
-  fingerprint = sent.fingerprint("{new.source_id} {new.measured_volts}")
+  source = find_source(edit tx, meter, new.source_id)
+  fingerprint = sent.fingerprint(new.measurement(source))
   first = tx.one<ProvingTest>(
     "select * from {access.tests_of(meter)} where fingerprint = {fingerprint}"
-  ) else return Created(add_test(meter, edit tx, new, fingerprint))
+  ) else return Created(add_test(meter, edit tx, new, source, fingerprint))
   entries.refuse_late_retry(first.taken_at)
   Created(first)
 }
 
 data TestRow is Row { proving: ProvingTest, fingerprint: Fingerprint }
 
-fn add_test(meter: Meter, edit tx: Tx, new: NewTest, fingerprint: Fingerprint) -> ProvingTest {
+fn add_test(
+  meter: Meter,
+  edit tx: Tx,
+  new: NewTest,
+  source: Source,
+  fingerprint: Fingerprint,
+) -> ProvingTest {
   // The row has what this meter measured, and passes exactly if that's within the tolerance of the
   // source that it named.
   claim before db.Tx.insert<Tests, sql.OneOwner, TestRow>(_, _, inserted) {
     saved = inserted.proving
     (saved.meter_id, saved.source_id, saved.measured_volts)
-        == (meter.id, new.source_id, new.measured_volts)
+        == (meter.id, new.source_id, new.measured_volts.as_test(source.nominal_volts))
       and (any entries.next(_) returned entry {
         (saved.id, saved.taken_at) == (entry.id, entry.taken_at)
       })
-      and any find_source(_, _, id) returned source {
-        id == new.source_id
-          and saved.passed
-            == voltage.passes(new.measured_volts, source.nominal_volts, source.tolerance_volts)
-      }
+      and saved.passed
+        == voltage.passes(saved.measured_volts, source.nominal_volts, source.tolerance_volts)
   }
 
   // The waiting readings are locked before the test is timed. Otherwise the job could fail one for
@@ -98,8 +110,12 @@ fn add_test(meter: Meter, edit tx: Tx, new: NewTest, fingerprint: Fingerprint) -
     any isolating.take_turn(_, _, _) returned taken { isolating.end_turn(turn: taken) returned _ }
   }
 
-  source = find_source(edit tx, meter, new.source_id)
-  passed = voltage.passes(new.measured_volts, source.nominal_volts, source.tolerance_volts)
+  if source.retired_at is not none {
+    fail error.conflict("That source has been retired.", code: "source_retired")
+  }
+
+  measured_volts = new.measured_volts.as_test(source.nominal_volts)
+  passed = voltage.passes(measured_volts, source.nominal_volts, source.tolerance_volts)
 
   waiting = settling.lock_awaiting_test(edit tx, meter)
   turn = isolating.take_turn(edit tx, meter.site, waiting.filter_map(pending => pending.counts_for))
@@ -109,7 +125,7 @@ fn add_test(meter: Meter, edit tx: Tx, new: NewTest, fingerprint: Fingerprint) -
     meter_id: meter.id,
     taken_at,
     source_id: new.source_id,
-    measured_volts: new.measured_volts,
+    measured_volts,
     passed,
   }
 
@@ -126,12 +142,7 @@ fn add_test(meter: Meter, edit tx: Tx, new: NewTest, fingerprint: Fingerprint) -
 }
 
 fn find_source(edit tx: Tx, meter: Meter, id: Int) -> Source {
-  source = error.found(tx.find<Source>(access.sources_at(meter.site), id))
-  if source.retired_at is not none {
-    fail error.conflict("That source has been retired.", code: "source_retired")
-  }
-
-  source
+  error.found(tx.find<Source>(access.sources_at(meter.site), id))
 }
 
 spec fn is_saved_as(judged: verdict.Test, saved: ProvingTest) -> Bool {

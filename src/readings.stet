@@ -10,6 +10,7 @@ import server/verbs { Verbs }
 import ./access { Meter, Readings, Viewer }
 import ./entries { Fingerprint, Sent }
 import ./isolating
+import ./measured { Measured }
 import ./settling { Status }
 import ./sites { Site }
 import ./values { Name, Paging, Volts }
@@ -26,12 +27,12 @@ pub fn add_routes(edit router: http.Router<Text>) {
   })
 }
 
-data NewReading is Json { conductor: Name, measured_volts: Volts, isolation_id: Int? }
+data NewReading is Json { conductor: Name, measured_volts: Measured, isolation_id: Int? }
 
 // No name has a line break, so a conductor's can't pass for an isolation.
 fn NewReading.measurement(self) -> Text {
-  measured = "{@conductor} {@measured_volts}"
-  if @isolation_id is some(id) { "{measured}\n{id}" } else { measured }
+  words = "{@conductor} {@measured_volts.as_reading()}"
+  if @isolation_id is some(id) { "{words}\n{id}" } else { words }
 }
 
 data ShownReading is Row {
@@ -85,7 +86,7 @@ fn add_reading(
   // The row has what this meter measured, and its site's own limit and window.
   claim before db.Tx.insert<Readings, sql.OneOwner, FirstRow>(_, _, saved) {
     saved.reading.meter_id == meter.id
-      and saved.reading.measured_volts == new.measured_volts
+      and saved.reading.measured_volts == new.measured_volts.as_reading()
       and saved.conductor == new.conductor
       and saved.isolation_id == new.isolation_id
       and saved.closes_at == saved.reading.closes_at()
@@ -142,7 +143,7 @@ fn add_reading(
     id: entry.id,
     meter_id: meter.id,
     taken_at: entry.taken_at,
-    measured_volts: new.measured_volts,
+    measured_volts: new.measured_volts.as_reading(),
     max_dead_volts: site.max_dead_volts,
     window_minutes: site.window_minutes,
   }

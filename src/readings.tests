@@ -286,5 +286,5 @@ test "a reading is only a retry if it names the same isolation" {
 }
 
 // An older build's fingerprints were made from these words.
-expect NewReading { conductor: "L1", measured_volts: 0.2, isolation_id: none }.measurement()
+expect json.decode<NewReading>(`{"conductor":"L1","measured_volts":0.2}`).measurement()
   == "L1 0.200"
