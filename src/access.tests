@@ -120,3 +120,19 @@ test "meters that happen on the same idempotency key don't get each other's repl
     expect Rig { ..rig, meter: other.meter }.read("0", key: "1").status() == 404
   })
 }
+
+// ## Large bodies
+
+test "a meter's post of over 65,536 bytes gets 413, and isn't logged" {
+  with_server(() => {
+    admin = signed_in("admin")
+    rig = new_rig(admin, "depot")
+    for (size, status, logged) in [(70_000, 413, 0), (65_537, 413, 0), (65_536, 201, 2)] {
+      proving = `{"source_id":1,"measured_volts":230}`.pad_end(size)
+      reading = `{"conductor":"L1","measured_volts":0.2}`.pad_end(size)
+      expect rig.post("proving-tests", proving).status() == status
+      expect rig.post("readings", reading).status() == status
+      expect scenes.download(admin, rig.site, ["id"]).size == logged
+    }
+  })
+}
