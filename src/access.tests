@@ -136,3 +136,24 @@ test "a meter's post of over 65,536 bytes gets 413, and isn't logged" {
     }
   })
 }
+
+// Before it reads a large body, the library admits the caller in a transaction that can only read.
+// This finds each route by itself, including any that's added later.
+test "a body over the limit gets 413 on every route, unless its caller is refused anyway" {
+  set_time_limit(2m)
+  with_server(() => {
+    (admin, ann) = (signed_in("admin"), new_manager("ann"))
+    (rig, other) = (new_rig(ann, "depot"), new_rig(admin, "yard"))
+    for (method, pattern) in scenarios.served_routes() {
+      if method == "GET" { continue }
+      path = pattern.replace("/sites/:site", rig.site).replace(":id", "1")
+      for caller in [rig.meter, other.meter, ann, admin, scenarios.anonymous()] {
+        client = caller.with_header("idempotency-key", "1")
+        status = client.call(method, path, `{}`.pad_end(70_000)).status()
+        if status == 413 { continue }
+        expect status is 401 | 403 | 404
+        expect client.call(method, path, `{}`).status() == status
+      }
+    }
+  })
+}
