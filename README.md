@@ -63,7 +63,8 @@ To download one month, such as March 2027 in UTC, end it at the first moment of 
 Send a session's token or a meter's key as a bearer token. SITE stands for `/sites/:site`, and
 another site's path gets 404. Lists take `limit` and `after`, and return `items` and `next`. A
 window is 1 to 1,440 minutes. A voltage is at most 2,000,000 V in either polarity, and one that a
-manager states has up to three decimal places.
+manager states has up to three decimal places. A body of over 65,536 bytes gets 413 and logs nothing,
+except that a new isolation's may have twice that.
 
 A meter's `measured_volts` may have any number of places, and an exponent. It's judged as it was
 sent. It's logged and shown to three places, with a reading rounded away from zero, and a test away

@@ -51,22 +51,30 @@ pub Manager is verbs.Caller<Text> {
 pub const for_meters: http.Options = http.Options { caller_kinds: ["device"] }
 pub const for_viewers: http.Options = http.Options { caller_kinds: ["_", "device"] }
 
-// A meter of the site in the path. Its row is locked, so its posts take turns, and each sees all of
-// the earlier ones.
-pub check Meter { pub readonly site: Tenant, pub readonly id: Int }
+// The key of a meter of the site in the path. The library also admits a caller ahead of a large
+// body, in a transaction that can't lock a row, so that's left to `lock_meter`.
+pub check MeterKey { pub readonly site: Tenant, pub readonly id: Text }
 
-pub Meter is verbs.Caller<Text> {
+pub MeterKey is verbs.Caller<Text> {
   checks = ["meter"]
-  fn admit(take by: SignedIn<Text>, given: InSite, edit tx: Tx) -> Meter {
+  fn admit(take by: SignedIn<Text>, given: InSite, edit tx: Tx) -> MeterKey {
     claim if succeeds { is_let_in(result.site, by, given) }
 
-    key_id = api_keys_sql.caller_key_id(by) else fail error.forbidden()
-    site = site_of_key(edit tx, key_id, given)
-    id = tx.one<Int>(
-      "select id from {writable<Meters>(site)} where key_id = {key_id} for no key update"
-    ) else fail key_revoked()
-    Meter { site, id }
+    id = api_keys_sql.caller_key_id(by) else fail error.forbidden()
+    MeterKey { site: site_of_key(edit tx, id, given), id }
   }
+}
+
+// A meter whose row is locked, so its posts take turns, and each sees all of the earlier ones.
+pub check Meter { pub readonly site: Tenant, pub readonly id: Int }
+
+pub fn MeterKey.lock_meter(self, edit tx: Tx) -> Meter {
+  claim if succeeds { result.site.id == @site.id }
+
+  id = tx.one<Int>(
+    "select id from {writable<Meters>(@site)} where key_id = {@id} for no key update"
+  ) else fail key_revoked()
+  Meter { site: @site, id }
 }
 
 // One of the managers or the meters of the site in the path.

@@ -149,7 +149,7 @@ test "a body over the limit gets 413 on every route, unless its caller is refuse
       path = pattern.replace("/sites/:site", rig.site).replace(":id", "1")
       for caller in [rig.meter, other.meter, ann, admin, scenarios.anonymous()] {
         client = caller.with_header("idempotency-key", "1")
-        status = client.call(method, path, `{}`.pad_end(70_000)).status()
+        status = client.call(method, path, `{}`.pad_end(140_000)).status()
         if status == 413 { continue }
         expect status is 401 | 403 | 404
         expect client.call(method, path, `{}`).status() == status

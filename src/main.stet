@@ -46,7 +46,7 @@ claim never uses isolating.save except [isolating.rejudge, isolating.close, isol
 claim never uses tables.Admits.admit_in except [access.site_of_manager]
 claim never uses tables.Admits.admit
 claim never uses owned.owner_by_row_in except [access.site_of_key]
-claim never uses access.site_of_key except [access.Meter.admit, access.Viewer.admit]
+claim never uses access.site_of_key except [access.MeterKey.admit, access.Viewer.admit]
 
 // A site's rows can only be had through these, which `add_routes` has a rule about.
 claim never uses tables.OfTenant.readable except [access.readable]
@@ -55,12 +55,18 @@ claim never uses tables.OfTenant.readable_in except [access.sites_of]
 
 // Whatever route adds to the log, it's for the meter that was let in, and locked, in the same
 // transaction.
-claim before access.tests_of(meter) inside db.change { was_let_in(meter) }
-claim before access.readings_of(meter) inside db.change { was_let_in(meter) }
+claim before access.tests_of(meter) inside db.change { was_locked(meter) }
+claim before access.readings_of(meter) inside db.change { was_locked(meter) }
 
-spec fn was_let_in(meter: access.Meter) -> Bool {
-  any access.Meter.admit(_, _, _) returned admitted {
-    admitted.id == meter.id and admitted.site.id == meter.site.id
+claim before access.MeterKey.lock_meter(key, _) inside db.change {
+  any access.MeterKey.admit(_, _, _) returned admitted {
+    admitted.id == key.id and admitted.site.id == key.site.id
+  }
+}
+
+spec fn was_locked(meter: access.Meter) -> Bool {
+  any access.MeterKey.lock_meter(_, _) returned locked {
+    locked.id == meter.id and locked.site.id == meter.site.id
   }
 }
 
@@ -110,7 +116,7 @@ fn main() {
   _ = mailer.relay()
 
   // Many meters append to the same tables at once, and at serializable they would keep undoing each
-  // other's work. So each write locks what it depends on, as its caller is admitted in access.stet.
+  // other's work. So each write first locks its site or its meter, in access.stet.
   var opened = db.open_from_settings(db.all_read_committed())
   opened.migrate<database.Migrations>()
   with Db = opened { accounts.add_first_admin() }

@@ -5,7 +5,7 @@ import sql { Row }
 import server/db { Tx }
 import server/http { Created }
 import server/verbs { Verbs }
-import ./access { Meter, Tests }
+import ./access { Meter, MeterKey, Tests }
 import ./entries { Entry, Fingerprint, Sent }
 import ./isolating
 import ./measured { Measured }
@@ -36,12 +36,13 @@ data ProvingTest is Json, Row {
   passed: Bool,
 }
 
-fn post_test(meter: Meter, edit tx: Tx, sent: Sent, new: NewTest) -> Created<ProvingTest> {
+fn post_test(key: MeterKey, edit tx: Tx, sent: Sent, new: NewTest) -> Created<ProvingTest> {
   claim before add_test(_, _, added, on_source, _) {
     added == new
       and any find_source(_, _, id) returned found { id == new.source_id and found == on_source }
   }
 
+  meter = key.lock_meter(edit tx)
   source = find_source(edit tx, meter, new.source_id)
   fingerprint = sent.fingerprint(new.measurement(source))
   first = tx.one<ProvingTest>(

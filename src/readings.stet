@@ -7,7 +7,7 @@ import server/http { Created }
 import server/row
 import server/row_ids { Id }
 import server/verbs { Verbs }
-import ./access { Meter, Readings, Viewer }
+import ./access { Meter, MeterKey, Readings, Viewer }
 import ./entries { Fingerprint, Sent }
 import ./isolating
 import ./measured { Measured }
@@ -53,9 +53,10 @@ data ShownReading is Row {
 
 ShownReading is Json { writes_null = true }
 
-fn post_reading(meter: Meter, edit tx: Tx, sent: Sent, new: NewReading) -> Created<ShownReading> {
+fn post_reading(key: MeterKey, edit tx: Tx, sent: Sent, new: NewReading) -> Created<ShownReading> {
   claim before add_reading(_, _, added, _) { added == new }
 
+  meter = key.lock_meter(edit tx)
   fingerprint = sent.fingerprint(new.measurement())
   first = tx.one<ShownReading>(
     "select * from {access.readings_of(meter)} where fingerprint = {fingerprint}"
