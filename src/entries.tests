@@ -143,3 +143,39 @@ test "the database refuses to log a post twice" {
     )
   })
 }
+
+// ## A retry that's written differently
+
+fn is_refused_as(reply: Reply, code: Str) -> Bool {
+  reply.status() == 409 and reply.text_at("code") == code
+}
+
+test "a retry gets the first entry however it's written, and another measurement is refused" {
+  with_server(() => {
+    admin = signed_in("admin")
+    rig = new_rig(admin, "depot")
+    proving = rig.test_at("230", key: "k1")
+    reading = rig.post("readings", `{"conductor":"L1","measured_volts":0.2}`, "k2")
+    for body in [
+      `{"measured_volts":230,"source_id":1}`,
+      `{ "source_id": 1, "measured_volts": 230 }`,
+      `{"source_id":1,"measured_volts":230.0}`,
+    ] {
+      again = rig.post("proving-tests", body, "k1")
+      expect (again.status(), again.body) == (201, proving.body)
+    }
+
+    for body in [
+      `{"measured_volts":0.200,"conductor":"L1","isolation_id":null}`,
+      `{"conductor":"L1","measured_volts":0.1996}`,
+    ] {
+      again = rig.post("readings", body, "k2")
+      expect (again.status(), again.body) == (201, reading.body)
+    }
+
+    expect is_refused_as(rig.test_at("231", key: "k1"), "key_reused")
+    elsewhere = rig.post("readings", `{"conductor":"L2","measured_volts":0.2}`, "k2")
+    expect is_refused_as(elsewhere, "key_reused")
+    expect download(admin, rig.site, ["result"]) == ["passed", "provisional"]
+  })
+}
