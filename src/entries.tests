@@ -179,3 +179,83 @@ test "a retry gets the first entry however it's written, and another measurement
     expect download(admin, rig.site, ["result"]) == ["passed", "provisional"]
   })
 }
+
+// A measurement as it would be logged, and some voltages that are all logged that way.
+data Logged { route: Str, fields: List<Str>, volts: List<Str> }
+
+// Each differs from another in just one respect. Source 1 is of 230 V, and source 2 of 240 V.
+const measurements: List<Logged> = [
+  Logged {
+    route: "proving-tests",
+    fields: [`"source_id":1`],
+    volts: ["235", "2.35e2", "234.9991"],
+  },
+  Logged { route: "proving-tests", fields: [`"source_id":1`], volts: ["235.001", "235.0009"] },
+  Logged { route: "proving-tests", fields: [`"source_id":2`], volts: ["235", "235.0", "235.0009"] },
+  Logged { route: "readings", fields: [`"conductor":"L1"`], volts: ["0.2", "2E-1", "0.1991"] },
+  Logged { route: "readings", fields: [`"conductor":"L1"`], volts: ["0.201", "0.20001"] },
+  Logged { route: "readings", fields: [`"conductor":"L1"`], volts: ["-0.2", `"-0.1991"`] },
+  Logged { route: "readings", fields: [`"conductor":"L1"`], volts: ["0", "-0.0", "0e9"] },
+  Logged { route: "readings", fields: [`"conductor":"L2"`], volts: ["0", "0.000"] },
+  Logged { route: "readings", fields: [`"conductor":"L2"`, `"isolation_id":1`], volts: ["0"] },
+  Logged { route: "readings", fields: [`"conductor":"L2"`, `"isolation_id":2`], volts: ["0"] },
+]
+
+fn Logged.any_body(self, edit rng: random.Rng) -> Text {
+  var fields: List<Text> = ["\"measured_volts\":{@volts[rng.below(@volts.size)]}"]
+  for field in @fields {
+    fields.push(field.replace("L", ["L", `\u004c`][rng.below(2)]))
+  }
+
+  if @route == "readings" and @fields.size == 1 and rng.below(2) == 0 {
+    fields.push(`"isolation_id":null`)
+  }
+
+  rng.shuffle(edit fields)
+  space = ["", " ", "\n\t"][rng.below(3)]
+  "\{{space}{fields.join(",{space}")}}"
+}
+
+test "a post under a used key is a retry exactly if it would be logged the same" (seed: u64) {
+  set_time_limit(10m)
+  with_server(() => {
+    admin = signed_in("admin")
+    var rig = new_rig(admin, "depot"), rng = random.new(seed)
+    source = `{"name":"Socket","nominal_volts":240,"tolerance_volts":24}`
+    expect admin.post("{rig.site}/sources", source).int_at("id") == 2
+    for id in 1..=2 {
+      expect admin.post("{rig.site}/isolations", scenes.feeder).int_at("id") == id
+    }
+
+    var ids = List<Int>()
+    for key, first in measurements {
+      ids.push(rig.post(first.route, first.any_body(edit rng), "{key}").int_at("id"))
+    }
+
+    if rng.below(2) == 0 { rig.meter = new_key(admin, "{rig.site}/meters/1") }
+    for key, sent in measurements {
+      again = rig.post(sent.route, sent.any_body(edit rng), "{key}")
+      expect again.status() == 201 and again.int_at("id") == ids[key]
+      other_key = (key + 1 + rng.below(ids.size - 1)) % ids.size
+      mixed_up = rig.post(sent.route, sent.any_body(edit rng), "{other_key}")
+      expect is_refused_as(mixed_up, "key_reused")
+    }
+
+    move_clock(25h)
+    for key, sent in measurements {
+      expect is_refused_as(rig.post(sent.route, sent.any_body(edit rng), "{key}"), "already_done")
+    }
+
+    expect download(admin, rig.site, ["id"])[2..] == ids.map(id => "{id}")
+  })
+}
+
+test "twins that are written differently and race are logged once" {
+  with_server(() => {
+    admin = signed_in("admin")
+    rig = new_rig(admin, "depot")
+    replies = tasks.map_index(4, zeros => rig.test_at("230.0{"0".repeat(zeros)}", key: "twin"))
+    expect replies.all(reply => reply.status() == 201 and reply.int_at("id") == 1)
+    expect download(admin, rig.site, ["id"]) == ["1"]
+  })
+}
