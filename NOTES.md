@@ -29,6 +29,7 @@ None.
     the file exactly once.
 12. Rounding never changes a verdict: no voltage above the limit is accepted, and no test outside its
     tolerance passes.
+13. A retry is never logged again, however it's written.
 
 ## Other rules
 - A record is timed when it arrives, and a meter can't give a time of its own. That stops
@@ -56,11 +57,12 @@ None.
 - Both edges of a window count, and so do both edges of a tolerance.
 - One pair of tests can bracket any number of readings, and one test can end a bracket and begin the
   next. The two tests needn't use the same source.
-- A post is a retry if its meter has sent the same `Idempotency-Key` with the same measurement,
-  which includes a reading's `isolation_id`. If the meter's key was revoked in between, a retried
-  reading is shown as it is now, and not as it was in the first reply. An entry that was logged
-  before the server kept fingerprints is only recognized for a day, and until its meter's key is
-  revoked.
+- A retried reading is shown as it is now, and not as it was in the first reply, if the retry is
+  written differently or the meter's key was revoked in between.
+- Revoking a meter's key frees its `Idempotency-Key`s for different measurements. Replacing it
+  doesn't.
+- An entry that was logged before the server kept fingerprints is only recognized for a day, and
+  until its meter's key is revoked. A retry of one that's written differently gets 409 `key_reused`.
 - A reading keeps the window that its site had when it was taken.
 - A site's `max_dead_volts` is 0 to 50, and 3 unless it's created with another. It applies in either
   polarity, and can't be changed.

@@ -41,17 +41,18 @@ Then, in another shell, set up a site and prove a conductor dead:
     meter_id=$(manager $site/meters --json '{"name": "SN 4471"}' | field id)
     key=$(manager $site/meters/$meter_id/key --json '{"password": "a long secret"}' | field key)
 
+    uuid() { python3 -c "import uuid; print(uuid.uuid4())"; }
     meter() { curl -s -H "Authorization: Bearer $key" -H "Idempotency-Key: $1" "$site/$2" --json "$3"; }
-    meter 1 proving-tests "{\"source_id\": $source_id, \"measured_volts\": 231.5}"
-    meter 2 readings '{"conductor": "Feeder 4, L1", "measured_volts": 0.2}'
-    meter 3 proving-tests "{\"source_id\": $source_id, \"measured_volts\": 230.9}"
+    meter "$(uuid)" proving-tests "{\"source_id\": $source_id, \"measured_volts\": 231.5}"
+    meter "$(uuid)" readings '{"conductor": "Feeder 4, L1", "measured_volts": 0.2}'
+    meter "$(uuid)" proving-tests "{\"source_id\": $source_id, \"measured_volts\": 230.9}"
 
 Or prove a whole circuit dead, and download the log:
 
     id=$(manager $site/isolations --json '{"circuit": "Feeder 4", "points": ["L1-E", "L2-E"], "minutes": 60}' | field id)
-    meter 4 readings "{\"conductor\": \"L1-E\", \"measured_volts\": 0.2, \"isolation_id\": $id}"
-    meter 5 readings "{\"conductor\": \"L2-E\", \"measured_volts\": 0.1, \"isolation_id\": $id}"
-    meter 6 proving-tests "{\"source_id\": $source_id, \"measured_volts\": 230.4}"
+    meter "$(uuid)" readings "{\"conductor\": \"L1-E\", \"measured_volts\": 0.2, \"isolation_id\": $id}"
+    meter "$(uuid)" readings "{\"conductor\": \"L2-E\", \"measured_volts\": 0.1, \"isolation_id\": $id}"
+    meter "$(uuid)" proving-tests "{\"source_id\": $source_id, \"measured_volts\": 230.4}"
     manager $site/isolations/$id
     manager $site/log.csv
 
@@ -95,9 +96,14 @@ from its source's nominal voltage, so the log agrees with the verdict.
 | `GET /healthz` | anyone | |
 
 **A meter has to send a new `Idempotency-Key` with each measurement,** such as a UUID, and the same
-one with a retry. A retry is never logged again, even if the meter has been given a new key. For a
-day it gets the first entry back, and later it gets 409 `already_done`. A meter should wait for each
-reply before it posts the next, since entries are timed and ordered as they arrive.
+one with a retry. Don't count from 1, since a meter that starts again would reuse its keys. A retry
+is never logged again, even if the meter has been given a new key. For a day it gets the first entry
+back, and later it gets 409 `already_done`. A meter should wait for each reply before it posts the
+next, since entries are timed and ordered as they arrive.
+
+Two posts are the same measurement, however their JSON is written, if they would be logged with the
+same voltage, and the same source, or the same conductor and isolation. A different one gets 409
+`key_reused`, and isn't logged, if its `Idempotency-Key` was used in the last day.
 
 **A post that gets 400 isn't logged, whatever it measured,** so a meter has to correct it and post it
 again at once. Until then it spoils no reading, nobody is mailed and no isolation becomes `live`.
@@ -256,8 +262,8 @@ which meter's key is replaced or revoked.
   test is logged in time.
 - Failing a reading on time, and queueing and delivering the mail, through crashes and outages.
 - What the mail says, and that a reading which was waiting at the upgrade gets a verdict.
-- That a retry is logged once, through crashes, outages, new keys and long waits, and that neither
-  a retry nor a refused post spoils a reading.
+- That a retry is logged once, however it's written, through crashes, outages, new keys and long
+  waits, and that neither a retry nor a refused post spoils a reading.
 - That no reply or refusal depends on what another site measured. The gaps in ids do show how many
   entries other sites have.
 - That a downloaded log has each entry once, and every test that its readings name, even while

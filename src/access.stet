@@ -32,7 +32,7 @@ pub fn new_site(edit tx: Tx, take caller: SignedIn<Text>) -> Manager {
   Manager { site: owned.create_tenant(edit tx, caller.owner(), manager_role), caller }
 }
 
-data InSite { site: Text }
+pub data InSite { site: Text }
 
 // Someone who manages the site in the path. Anyone else gets 404. A change locks the site, so the
 // changes that its managers make take turns.
@@ -51,8 +51,8 @@ pub Manager is verbs.Caller<Text> {
 pub const for_meters: http.Options = http.Options { caller_kinds: ["device"] }
 pub const for_viewers: http.Options = http.Options { caller_kinds: ["_", "device"] }
 
-// The key of a meter of the site in the path. The library also admits a caller ahead of a large
-// body, in a transaction that can't lock a row, so that's left to `lock_meter`.
+// The key of a meter of the site in the path. A caller is also admitted ahead of a large body, in a
+// transaction that can't lock a row, so that's left to `lock_meter`.
 pub check MeterKey { pub readonly site: Tenant, pub readonly id: Text }
 
 pub MeterKey is verbs.Caller<Text> {

@@ -23,8 +23,9 @@ pub fn now(edit tx: Tx) -> Moment { row.required(tx.one<Moment>("select clock_ti
 
 // ## Retries
 // A first test that was logged again could pass for the second. The library answers most retries
-// itself, but it forgets them after a day, or when the meter's key is revoked. So an entry's row
-// also has a fingerprint of its post, which is unique among its meter's.
+// itself, but only those with the same bytes, and it forgets them after a day, or when the meter's
+// key is revoked. So an entry's row also has a fingerprint of its post, which is unique among its
+// meter's.
 
 pub data Sent is http.Header { idempotency_key: Text }
 

@@ -246,7 +246,8 @@ test "a post under a used key is a retry exactly if it would be logged the same"
       expect is_refused_as(rig.post(sent.route, sent.any_body(edit rng), "{key}"), "already_done")
     }
 
-    expect download(admin, rig.site, ["id"])[2..] == ids.map(id => "{id}")
+    logged = download(admin, rig.site, ["meter", "id"]).filter(line => not line.starts_with("|"))
+    expect logged == ids.map(id => "depot meter|{id}")
   })
 }
 

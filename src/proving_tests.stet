@@ -4,7 +4,6 @@ import json { Json }
 import sql { Row }
 import server/db { Tx }
 import server/http { Created }
-import server/verbs { Verbs }
 import ./access { Meter, MeterKey, Tests }
 import ./entries { Entry, Fingerprint, Sent }
 import ./isolating
@@ -14,11 +13,10 @@ import ./sources { Source }
 import ./values { Volts }
 import ./verdict
 import ./voltage
+import ./posting
 
 pub fn add_routes(edit router: http.Router<Text>) {
-  router.with(access.for_meters, group => {
-    group.change("POST /sites/:site/proving-tests", post_test, key: :required)
-  })
+  posting.add_route(edit router, "POST /sites/:site/proving-tests", post_test, find_first)
 }
 
 data NewTest is Json { source_id: Int, measured_volts: Measured }
@@ -38,18 +36,30 @@ data ProvingTest is Json, Row {
 
 fn post_test(key: MeterKey, edit tx: Tx, sent: Sent, new: NewTest) -> Created<ProvingTest> {
   claim before add_test(_, _, added, on_source, _) {
-    added == new
-      and any find_source(_, _, id) returned found { id == new.source_id and found == on_source }
+    added == new and any find_source(_, _, id) returned some(found) {
+      id == new.source_id and found == on_source
+    }
   }
 
   meter = key.lock_meter(edit tx)
-  source = find_source(edit tx, meter, new.source_id)
+  source = error.found(find_source(edit tx, meter, new.source_id))
   fingerprint = sent.fingerprint(new.measurement(source))
-  first = tx.one<ProvingTest>(
+  first = find_logged(edit tx, meter, fingerprint)
+  Created(first else add_test(meter, edit tx, new, source, fingerprint))
+}
+
+fn find_first(key: MeterKey, edit tx: Tx, sent: Sent, new: NewTest) -> Created<ProvingTest>? {
+  meter = key.lock_meter(edit tx)
+  source = try find_source(edit tx, meter, new.source_id)
+  Created(try find_logged(edit tx, meter, sent.fingerprint(new.measurement(source))))
+}
+
+fn find_logged(edit tx: Tx, meter: Meter, fingerprint: Fingerprint) -> ProvingTest? {
+  first = try tx.one<ProvingTest>(
     "select * from {access.tests_of(meter)} where fingerprint = {fingerprint}"
-  ) else return Created(add_test(meter, edit tx, new, source, fingerprint))
+  )
   entries.refuse_late_retry(first.taken_at)
-  Created(first)
+  first
 }
 
 data TestRow is Row { proving: ProvingTest, fingerprint: Fingerprint }
@@ -142,8 +152,8 @@ fn add_test(
   added
 }
 
-fn find_source(edit tx: Tx, meter: Meter, id: Int) -> Source {
-  error.found(tx.find<Source>(access.sources_at(meter.site), id))
+fn find_source(edit tx: Tx, meter: Meter, id: Int) -> Source? {
+  tx.find<Source>(access.sources_at(meter.site), id)
 }
 
 spec fn is_saved_as(judged: verdict.Test, saved: ProvingTest) -> Bool {

@@ -15,12 +15,10 @@ import ./settling { Status }
 import ./sites { Site }
 import ./values { Name, Paging, Volts }
 import ./verdict { Reading, Reason, Test }
+import ./posting
 
 pub fn add_routes(edit router: http.Router<Text>) {
-  router.with(access.for_meters, group => {
-    group.change("POST /sites/:site/readings", post_reading, key: :required)
-  })
-
+  posting.add_route(edit router, "POST /sites/:site/readings", post_reading, find_first)
   router.with(access.for_viewers, group => {
     group.query("GET /sites/:site/readings", list_readings)
     group.query("GET /sites/:site/readings/:id", show_reading)
@@ -58,11 +56,21 @@ fn post_reading(key: MeterKey, edit tx: Tx, sent: Sent, new: NewReading) -> Crea
 
   meter = key.lock_meter(edit tx)
   fingerprint = sent.fingerprint(new.measurement())
-  first = tx.one<ShownReading>(
+  first = find_logged(edit tx, meter, fingerprint)
+  Created(first else add_reading(meter, edit tx, new, fingerprint))
+}
+
+fn find_first(key: MeterKey, edit tx: Tx, sent: Sent, new: NewReading) -> Created<ShownReading>? {
+  meter = key.lock_meter(edit tx)
+  Created(try find_logged(edit tx, meter, sent.fingerprint(new.measurement())))
+}
+
+fn find_logged(edit tx: Tx, meter: Meter, fingerprint: Fingerprint) -> ShownReading? {
+  first = try tx.one<ShownReading>(
     "select * from {access.readings_of(meter)} where fingerprint = {fingerprint}"
-  ) else return Created(add_reading(meter, edit tx, new, fingerprint))
+  )
   entries.refuse_late_retry(first.taken_at)
-  Created(first)
+  first
 }
 
 // A reading's row begins as provisional.
