@@ -1,4 +1,4 @@
-import server/scenarios { anonymous }
+import server/scenarios { anonymous, start }
 import ./scenes { new_manager, email_of, signed_in, mailed_code, use_code, try_log_in, with_server }
 
 with scenarios
@@ -38,5 +38,35 @@ test "a disabled manager is shut out until they're enabled" {
     expect try_log_in("ann", scenes.password).status() == 403
     expect admin.post("/accounts/{id}/enable", "").status() == 204
     expect try_log_in("ann", scenes.password).status() == 200
+  })
+}
+
+// ## Replacing an admin
+
+fn restart_for(name: Str, password: Str = scenes.password) {
+  start(["ADMIN_EMAIL={name}@example.com", "ADMIN_PASSWORD={password}"])
+}
+
+fn is_outranked(reply: scenarios.Reply) -> Bool {
+  reply.status() == 403 and reply.text_at("code") == "outranked"
+}
+
+test "a new admin can disable the one who left, and a restart doesn't let them back" {
+  with_server(() => {
+    (a, a_id) = (signed_in("admin"), scenes.id_of("admin"))
+    rig = scenes.new_rig(a, "depot")
+    restart_for("b")
+    (b, b_id) = (signed_in("b"), scenes.id_of("b"))
+    expect is_outranked(a.post("/accounts/{b_id}/disable", ""))
+    expect is_outranked(b.post("/accounts/{b_id}/disable", ""))
+    expect b.post("/accounts/{a_id}/disable", "").status() == 204
+    expect a.get("/sites").status() == 401
+    expect try_log_in("admin", scenes.password).status() == 403
+    expect rig.test_at("230").status() == 201
+
+    restart_for("admin")
+    expect try_log_in("admin", scenes.password).status() == 403
+    expect b.post("/accounts/{a_id}/enable", "").status() == 204
+    expect is_outranked(signed_in("admin").post("/accounts/{b_id}/disable", ""))
   })
 }
