@@ -1,3 +1,4 @@
+import random
 import server/scenarios { anonymous, start }
 import ./scenes { new_manager, email_of, signed_in, mailed_code, use_code, try_log_in, with_server }
 
@@ -68,5 +69,73 @@ test "a new admin can disable the one who left, and a restart doesn't let them b
     expect try_log_in("admin", scenes.password).status() == 403
     expect b.post("/accounts/{a_id}/enable", "").status() == 204
     expect is_outranked(signed_in("admin").post("/accounts/{b_id}/disable", ""))
+  })
+}
+
+// The ticket's rule, for admins who are listed in the order that they were added.
+data Admin { name: Text, id: Text, client: scenarios.TestClient, is_disabled: Bool = false }
+
+fn Admin.new(name: Str) -> Admin {
+  Admin { name, id: scenes.id_of(name), client: signed_in(name) }
+}
+
+// Returns whether it was done.
+fn try_to(action: Str, admins: [Admin], actor: Int, target: Int) -> Bool {
+  reply = admins[actor].client.post("/accounts/{admins[target].id}/{action}", "")
+  if admins[actor].is_disabled {
+    expect reply.status() == 401
+  } else if target >= actor {
+    expect is_outranked(reply)
+  } else {
+    expect reply.status() == 204
+  }
+
+  reply.status() == 204
+}
+
+test "an admin has power over just those who were added earlier, whatever the restarts" (
+  seed: u64,
+) {
+  set_time_limit(10m)
+  with_server(() => {
+    var rng = random.new(seed), admins: List<Admin> = [Admin("admin")]
+    for name in ["zoe", "bo", "max"] {
+      restart_for(name)
+      admins.push(Admin(name))
+      restart_for(admins[rng.below(admins.size)].name, "a password that is never set")
+      for _ in 0..8 {
+        (actor, target) = (rng.below(admins.size), rng.below(admins.size))
+        action = ["disable", "enable"][rng.below(2)]
+        if not try_to(action, admins, actor, target) { continue }
+        admins[target].is_disabled = action == "disable"
+        if action == "enable" { admins[target].client = signed_in(admins[target].name) }
+      }
+
+      for admin in admins {
+        status = try_log_in(admin.name, scenes.password).status()
+        expect status == if admin.is_disabled { 403 } else { 200 }
+      }
+    }
+  })
+}
+
+test "a disabled admin can do nothing on any route, even with a mailed code" {
+  with_server(() => {
+    a = Admin("admin")
+    rig = scenes.new_rig(a.client, "depot")
+    code = mailed_code("admin", () => { _ = anonymous().post("/forgot", email_of("admin")) })
+    restart_for("b")
+    expect signed_in("b").post("/accounts/{a.id}/disable", "").status() == 204
+
+    since = scenarios.checkpoint()
+    _ = anonymous().post("/forgot", email_of("admin"))
+    expect scenarios.consistently(20s, () => since.outgoing_calls("MAIL").is_empty())
+    expect use_code(code, "another long password").status() == 403
+    expect try_log_in("admin", scenes.password).status() == 403
+    for (method, pattern) in scenarios.served_routes() {
+      if ["/login", "/forgot", "/password", "/healthz"].has(pattern) { continue }
+      path = pattern.replace("/sites/:site", rig.site).replace(":id", "1")
+      expect a.client.call(method, path, "").status() == 401
+    }
   })
 }
