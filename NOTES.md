@@ -30,6 +30,7 @@ None.
 12. Rounding never changes a verdict: no voltage above the limit is accepted, and no test outside its
     tolerance passes.
 13. A retry is never logged again, however it's written.
+14. A disabled admin can do nothing until a later admin enables them.
 
 ## Other rules
 - A record is timed when it arrives, and a meter can't give a time of its own. That stops
@@ -73,8 +74,12 @@ None.
 - Sites, meters and log entries are never deleted, and a meter can't be renamed or moved.
 - A meter's key keeps working after the manager who made it has left. Revoking it doesn't withdraw
   the meter's earlier tests.
-- Any account can add a site. The admin sees only the sites that they manage, like anyone else.
-- A site's last manager can't be removed, but can be disabled. Nobody then reaches its log until the
+- Any account can add a site. An admin sees only the sites that they manage, like anyone else.
+- Admins from before they had ranks are equals, so none can disable another. A new one outranks them
+  all. The `role` in the reply to a login is that rank, and ranks may skip numbers.
+- An `ADMIN_EMAIL` that a manager already has doesn't make them an admin.
+- The accounts that an admin invited keep working after that admin is disabled.
+- A site's last manager can't be removed, but can be disabled. Nobody then reaches its log until an
   admin enables them again. An account that's disabled, or only invited, counts as a manager, so the
   last one who can sign in may leave the site to it.
 - A supervisor is an address, and needs no account. Their mail is tried until the relay takes it,

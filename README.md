@@ -20,7 +20,7 @@ start again.
 | Setting | |
 |-|-|
 | `DATABASE_URL` | The Postgres database |
-| `ADMIN_EMAIL`, `ADMIN_PASSWORD` | The first account, which invites the others |
+| `ADMIN_EMAIL`, `ADMIN_PASSWORD` | An admin, who invites the others. They're only added if the address is new |
 | `SMTP`, `MAIL_FROM` | The mail relay's HOST:PORT, and the sender's address |
 | `SMTP_LOGIN` | user:password@HOST, if the relay needs a login |
 | `HOST`, `PORT`, `HOSTS` | Where it listens (127.0.0.1:8080), and the names that it answers to |
@@ -88,7 +88,7 @@ from its source's nominal voltage, so the log agrees with the verdict.
 | `POST SITE/meters/:id/key`, `DELETE SITE/meters/:id/key` | manager | The manager's `password`, to post. The key is shown once, and ends the last one |
 | `GET SITE/managers`, `PUT SITE/managers/:id`, `DELETE SITE/managers/:id` | manager | The id is in the reply to that person's login |
 | `POST /accounts` | admin | `email`, which is mailed a code |
-| `POST /accounts/:id/disable`, `POST /accounts/:id/enable` | admin | |
+| `POST /accounts/:id/disable`, `POST /accounts/:id/enable` | admin | The id is a manager's, or an earlier admin's |
 | `POST /login` | anyone | `email`, `password` |
 | `POST /forgot` | anyone | `email`, which is mailed a code |
 | `POST /password` | anyone | `code`, `password` |
@@ -130,6 +130,17 @@ even a failed one spoils nothing. Test a meter long before it has that many.
 Each row of the CSV has `site_id`, as it's written in the site's path, and `site`, its name when the
 download began. The CSV puts an apostrophe before text that a spreadsheet would run as a formula or
 change as a number, so the conductor `-Q1` is written `'-Q1`.
+
+## Replacing an admin
+1. If the old admin is a site's only manager, have them add another before they leave. The new admin
+   has no other way into that site.
+2. Restart the server with an `ADMIN_EMAIL` that has no account yet, and a new `ADMIN_PASSWORD`.
+3. Log in as that admin, and `POST /accounts/:id/disable` for the old one. Their id is in
+   `GET SITE/managers`, or the database has it: `select id, name from st_member where role > 0`.
+4. Replace each meter's key that they have seen, since those still work.
+
+An admin can disable and enable any who was added earlier. Trying it on themselves or on a later one
+gets 403 `outranked`. A restart never enables an admin, or changes their rank or password.
 
 ## Downloading a period
 An entry of any kind is in the period if its `taken_at` is at or after `from`, and before `to`. Each
@@ -274,4 +285,6 @@ which meter's key is replaced or revoked.
 - That each `dead` row in a download has its accepted readings in the same file.
 - That a period's file has each of its entries once, and just the evidence that they need, even
   while meters are posting. A plain model cuts the whole log, and is compared with each file.
-- Accounts, and two copies of the built server racing each other.
+- Accounts, which admin outranks which, and that a disabled one can do nothing.
+- That a body over the limit gets 413 on every route.
+- Two copies of the built server racing each other.

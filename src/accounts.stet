@@ -1,6 +1,6 @@
 // The accounts of safety managers. Meters don't have accounts, but keys.
 //
-// Nobody can sign up, since a site can have mail sent to any address. The admin invites each
+// Nobody can sign up, since a site can have mail sent to any address. An admin invites each
 // manager, who then chooses a password with a code that's mailed to them.
 import backoff
 import json { Json }
@@ -10,10 +10,12 @@ import server/db { Tx }
 import server/http { Anyone, Created, NoLimit, Request, Response, SignedIn, Staff }
 import server/members
 import server/password_reset
+import server/row
 import server/verbs { Verbs }
 import ./database { accounts }
 
-pub const admin_role = 1
+// An admin's role is their rank. The library only lets them act on an account whose role is lower.
+pub const lowest_admin_role = 1
 
 pub fn add_routes(edit router: http.Router<Text>) {
   router.change("POST /accounts", invite)
@@ -27,12 +29,15 @@ pub fn add_routes(edit router: http.Router<Text>) {
   })
 }
 
+// Adds the admin in the settings, if that address is new, with a rank above every other. Each start
+// draws its own, so there's no tie even if two copies start together.
+//
 // This is safe to repeat, and a connection that's reset meanwhile mustn't keep the server down.
-pub fn add_first_admin() {
-  backoff.retry(
-    () => members.add_admin_from_env("ADMIN_EMAIL", "ADMIN_PASSWORD", accounts, admin_role),
-    should_retry: e => e.status >= 500,
-  )
+pub fn add_admin() {
+  backoff.retry(() => {
+    rank = row.required(db.execute_one<Int>("select nextval('admin_rank')"))
+    members.add_admin_from_env("ADMIN_EMAIL", "ADMIN_PASSWORD", accounts, rank)
+  }, should_retry: e => e.status >= 500)
 }
 
 pub fn mail_codes(sender: smtp.Address) {

@@ -1,4 +1,5 @@
 import random
+import sql
 import server/scenarios { anonymous, start }
 import ./scenes { new_manager, email_of, signed_in, mailed_code, use_code, try_log_in, with_server }
 
@@ -137,5 +138,17 @@ test "a disabled admin can do nothing on any route, even with a mailed code" {
       path = pattern.replace("/sites/:site", rig.site).replace(":id", "1")
       expect a.client.call(method, path, "").status() == 401
     }
+  })
+}
+
+const steps_before_ranks = 59
+
+test "an admin who's added at the upgrade outranks one from before it" {
+  earlier: Sql = """
+    insert into st_member (id, name, login_name, role, stamp)
+    values ('earlier', 'a@example.com', 'a@example.com', 1, '')
+    """
+  scenes.with_server_on(database.Migrations.steps[..steps_before_ranks], [earlier], () => {
+    expect signed_in("admin").post("/accounts/earlier/disable", "").status() == 204
   })
 }

@@ -531,5 +531,13 @@ pub Migrations is db.Schema {
           on isolation_change (site_id, taken_at)
         """,
     ),
+    // Every admin from before this step has rank 1, so that's used up if there are any.
+    db.step(
+      "create_admin_rank",
+      """
+        create sequence admin_rank;
+        select setval('admin_rank', 1, exists (select 1 from st_member where role > 0))
+        """,
+    ).ignorable(),
   ]
 }

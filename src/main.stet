@@ -108,7 +108,7 @@ fn main() {
   session.bearer_only()
   host = settings.host("HOST") else "127.0.0.1"
   port = settings.port("PORT") else 8080
-  http_config = http.Config { max_body: 65_536, staff_role: accounts.admin_role }
+  http_config = http.Config { max_body: 65_536, staff_role: accounts.lowest_admin_role }
 
   // Check the settings first, since a migration can't be undone.
   http_config.validate(host)
@@ -119,7 +119,7 @@ fn main() {
   // other's work. So each write first locks its site or its meter, in access.stet.
   var opened = db.open_from_settings(db.all_read_committed())
   opened.migrate<database.Migrations>()
-  with Db = opened { accounts.add_first_admin() }
+  with Db = opened { accounts.add_admin() }
 
   cores.each(config.core_count(port), _ => {
     with Db = opened, session.Sessions = session_sql.in_db(), mail.Transport = mailer.relay() {

@@ -51,10 +51,10 @@ def is_listening(port):
         return probe.connect_ex(("127.0.0.1", port)) == 0
 
 
-def start(port):
+def start(port, admin="admin"):
     settings = {
         "PORT": str(port),
-        "ADMIN_EMAIL": "admin@example.com",
+        "ADMIN_EMAIL": f"{admin}@example.com",
         "ADMIN_PASSWORD": PASSWORD,
         "SMTP": f"127.0.0.1:{RELAY_PORT}",
         "MAIL_FROM": "log@example.com",
@@ -63,18 +63,28 @@ def start(port):
         return subprocess.Popen([os.environ["PROGRAM"]], env={**os.environ, **settings}, stderr=log)
 
 
-def call(token, method, path, body=None, copy=0, key=None):
-    """Returns the body of a reply, which has to be a success."""
+def send(token, method, path, body=None, copy=0, key=None):
+    """Returns the status and the text of a reply."""
     headers = {"Content-Type": "application/json", "Idempotency-Key": key or str(uuid.uuid4())}
     if token:
         headers["Authorization"] = f"Bearer {token}"
     connection = http.client.HTTPConnection("127.0.0.1", PORTS[copy % 2], timeout=60)
-    connection.request(method, path, None if body is None else json.dumps(body), headers)
+    connection.request(method, path, body, headers)
     response = connection.getresponse()
     text = response.read().decode("utf-8-sig")
     connection.close()
-    assert response.status < 300, (method, path, response.status, text)
+    return response.status, text
+
+
+def call(token, method, path, body=None, **how):
+    """Returns the body of a reply, which has to be a success."""
+    status, text = send(token, method, path, None if body is None else json.dumps(body), **how)
+    assert status < 300, (method, path, status, text)
     return text if "/log.csv" in path else json.loads(text)
+
+
+def log_in(name):
+    return call(None, "POST", "/login", {"email": f"{name}@example.com", "password": PASSWORD})
 
 
 class Rig:
@@ -350,6 +360,21 @@ def the_largest_isolations_are_listed_logged_and_mailed(rig):
     assert rig.log((time_of(log[0]), moment)) == log[:dead_at]
 
 
+def admins_who_are_added_together_do_not_tie(pool):
+    for copy, name in enumerate(["bo", "cy"]):
+        servers[copy].kill()
+        servers[copy].wait()
+        servers[copy] = start(PORTS[copy], name)
+    wait_until(lambda: all(map(is_listening, PORTS)))
+    admins = [log_in("bo"), log_in("cy")]
+
+    def disable_the_other(n):
+        return send(admins[n]["token"], "POST", f"/accounts/{admins[1 - n]['id']}/disable", copy=n)[0]
+
+    # The loser gets 401 if they've already been disabled.
+    assert sorted(pool.map(disable_the_other, range(2))) in ([204, 401], [204, 403])
+
+
 socketserver.ThreadingTCPServer.allow_reuse_address = True
 socketserver.ThreadingTCPServer.daemon_threads = True
 relay = socketserver.ThreadingTCPServer(("127.0.0.1", RELAY_PORT), Relay)
@@ -357,7 +382,7 @@ threading.Thread(target=relay.serve_forever, daemon=True).start()
 servers = [start(port) for port in PORTS]
 try:
     wait_until(lambda: all(map(is_listening, PORTS)))
-    admin = call(None, "POST", "/login", {"email": "admin@example.com", "password": PASSWORD})["token"]
+    admin = log_in("admin")["token"]
     with ThreadPoolExecutor(8) as pool:
         each_reading_gets_the_tests_beside_it(Rig(admin, "race"), pool)
         twins_are_recorded_once(Rig(admin, "twins"), pool)
@@ -370,6 +395,7 @@ try:
         a_voltage_that_races_the_last_passes_stops_work_if_it_was_dead(Rig(admin, "stop"), pool)
         dead_rows_have_their_readings_while_meters_race(Rig(admin, "shared"), pool)
         the_largest_isolations_are_listed_logged_and_mailed(Rig(admin, "\U0001f3ed" * 200))
+        admins_who_are_added_together_do_not_tie(pool)
 finally:
     for server in servers:
         server.kill()
