@@ -5,17 +5,14 @@
 #     stet build && DATA=$(mktemp -d) kit/bin/with-database slow/download.py tmp/main
 #
 # Given several builds, the oldest first, it also checks that they write the same files.
-import hashlib
-import json
-import os
-import socket
-import subprocess
 import sys
 import time
-from contextlib import contextmanager
-from urllib.request import Request, urlopen
+from pathlib import Path
 
-LOGIN = {"email": "admin@example.com", "password": "a long password for tests"}
+sys.dont_write_bytecode = True
+sys.path.insert(0, str(Path(__file__).resolve().parents[1] / "test"))
+from large_logs import download, load, serving
+
 YEAR = "?from=2024-01-01T00:00:00Z&to=2025-01-01T00:00:00Z"
 ENTRIES = {
     ("north", ""): 2_832_000,
@@ -24,87 +21,8 @@ ENTRIES = {
     ("south", YEAR): 658_800,
 }
 
-# The sites take turns at 708,000 jobs. Each is a pass, three readings and a pass, and with an
-# isolation it has three more rows. The triggers would refuse a row that's added in its final state.
-LOG = """
-    set client_min_messages = error;
-    insert into site select 'tenant:' || name, name, 'sue@example.com', 5, 3
-    from unnest(array['north', 'south']) name;
-    insert into st_seat (tenant, who, role) select site.id, st_member.id, 'manager' from site, st_member;
-    insert into meter (site_id, name) select id, 'SN 4471' from site order by id;
-    insert into source (site_id, name, nominal_volts, tolerance_volts)
-    select id, 'Proving unit', 230, 23 from site order by id;
-
-    create temporary view job as
-    select n * 8 as base, n % 2 + 1 as rig, (array['tenant:north', 'tenant:south'])[n % 2 + 1] as site_id,
-      timestamptz '2024-01-01Z' + n * interval '2 minutes' as at,
-      case when n % 2 = 0 or n >= 354000 then n + 1 end as isolation_id
-    from generate_series(0, 707999) n;
-    alter table proving_test disable trigger user;
-    alter table reading disable trigger user;
-    alter table isolation disable trigger user;
-    alter table isolation_change disable trigger user;
-
-    insert into isolation (id, site_id, circuit, points, opened_at, ends_at, status)
-    select isolation_id, site_id, 'Feeder 4', '{L1,L2,L3}', at, at + '1 hour', 'closed'
-    from job where isolation_id is not null;
-    insert into proving_test
-    select base + step, site_id, rig, at + step * interval '1 second', rig, 230, true
-    from job, unnest(array[2, 6]) step order by 1;
-    analyze;
-    insert into reading (id, site_id, meter_id, taken_at, conductor, measured_volts, max_dead_volts,
-      window_minutes, closes_at, test_before_id, status, test_after_id, decided_at, isolation_id, counts_for)
-    select base + step, site_id, rig, at + step * interval '1 second', 'L' || step - 2, 0.2, 3,
-      5, at + (300 + step) * interval '1 second', base + 2, 'accepted', base + 6, at + '6 seconds',
-      isolation_id, isolation_id
-    from job, generate_series(3, 5) step order by 1;
-    insert into isolation_change
-    select base + step, site_id, isolation_id, at + step * interval '1 second', status
-    from job, (values (1, 'unproved'), (7, 'dead'), (8, 'closed')) change (step, status)
-    where isolation_id is not null order by 1;
-    vacuum analyze;
-"""
-
-
-@contextmanager
-def serving(program):
-    """Yields the server's address and the admin's token."""
-    with socket.socket() as probe:
-        probe.bind(("127.0.0.1", 0))
-        port = probe.getsockname()[1]
-    settings = {
-        "PORT": str(port),
-        "ADMIN_EMAIL": LOGIN["email"],
-        "ADMIN_PASSWORD": LOGIN["password"],
-        "SMTP": "log",
-        "MAIL_FROM": "log@example.com",
-    }
-    server = subprocess.Popen([program], env={**os.environ, **settings}, stdout=subprocess.PIPE)
-    try:
-        assert server.stdout.readline().startswith(b"ready")
-        url = f"http://127.0.0.1:{port}"
-        login = Request(f"{url}/login", json.dumps(LOGIN).encode(), {"Content-Type": "application/json"})
-        yield url, json.load(urlopen(login))["token"]
-    finally:
-        server.kill()
-        server.wait()
-
-
-def download(url, token):
-    """Returns a file's number of entries and its hash."""
-    lines, digest = 0, hashlib.sha256()
-    with urlopen(Request(url, headers={"Authorization": f"Bearer {token}"}), timeout=60) as file:
-        while chunk := file.read(1 << 20):
-            lines += chunk.count(b"\r")
-            digest.update(chunk)
-    return lines - 1, digest.hexdigest()
-
-
 programs, digests, seconds = sys.argv[1:], {}, {}
-with serving(programs[0]):
-    psql = ["psql", "--quiet", "--set=ON_ERROR_STOP=1", os.environ["DATABASE_URL"]]
-    subprocess.run(psql, input=LOG, text=True, check=True)
-
+load(programs[0], 708_000, has_isolation="n % 2 = 0 or n >= 354000")
 for program in programs:
     with serving(program) as (url, token):
         for (site, query), expected in ENTRIES.items():
