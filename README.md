@@ -152,7 +152,8 @@ names the `field`, and so does a `to` that isn't later than `from`.
 are the readings that its `dead` rows rest on, and the tests that its readings name, so the file is
 evidence on its own. Their `taken_at` tells them apart. If you join two files, drop repeated ids.
 
-In a log of 2.3 million entries, a month of 62,000 took under 2 seconds, and the whole log about 25.
+In a log of 2.3 million entries, a month of 62,000 took under 2 seconds, and the whole log about 15.
+It makes no difference when any site took up isolations. slow/download.py times that.
 Finding a period's rows takes about 2 seconds for each million, and has 30 seconds. So for more than
 about ten million entries, ask for several periods or for the whole log.
 
@@ -285,6 +286,7 @@ which meter's key is replaced or revoked.
 - That each `dead` row in a download has its accepted readings in the same file.
 - That a period's file has each of its entries once, and just the evidence that they need, even
   while meters are posting. A plain model cuts the whole log, and is compared with each file.
+- That a download reads only a few rows for each entry, whichever kind its site went without.
 - Accounts, which admin outranks which, and that a disabled one can do nothing.
 - That a body over the limit gets 413 on every route.
 - Two copies of the built server racing each other.

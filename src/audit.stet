@@ -89,14 +89,14 @@ const batch_size = 500
 // wasn't saved before the first batch.
 fn write_log(site: Tenant, wanted: Period, add: fn(Str) fails error.Error) {
   plan = tasks.limit_waits(30s, () => db.snapshot(tx => plan_download(edit tx, site, wanted)))
-  var sheet = csv.Writer.for_people(','), last_id = plan.after_id
+  var sheet = csv.Writer.for_people(','), last_id = plan.after_id, reach = 2 * batch_size
   sheet.write_header<Line>()
   add("\u{feff}")  // Without this mark, Excel garbles letters outside ASCII.
   add(sheet.take_text())
-  loop {
-    batch = tasks.limit_waits(30s, () => lines_after(site, last_id, plan.start))
+  while last_id < plan.start.end_id {
+    end_id = min(last_id + reach, plan.start.end_id)
+    batch = tasks.limit_waits(30s, () => lines_after(site, last_id, end_id, plan.start.site_name))
     for line in batch {
-      last_id = line.id
       shown = plan.shown(line) else continue
       sheet.write_record(shown) catch e { panic("every Line can be written: {e}") }
 
@@ -105,7 +105,11 @@ fn write_log(site: Tenant, wanted: Period, add: fn(Str) fails error.Error) {
       add(sheet.take_text())
     }
 
-    if batch.size < batch_size { return }
+    // A batch only looks twice as far as the last one went. Otherwise, if the site has none of some
+    // kind of entry for a long time, each batch could search all of the other sites' for its next.
+    reached_id = batch.get(batch_size - 1)?.id else end_id
+    reach = 2 * (reached_id - last_id)
+    last_id = reached_id
   }
 }
 
@@ -187,8 +191,7 @@ fn Line.was_unsaved(self, last_changes: Map<Int, Int>) -> Bool {
     and @id > last_id
 }
 
-fn lines_after(site: Tenant, last_id: Int, start: Start) -> List<Line> {
-  Start { end_id, site_name } = start
+fn lines_after(site: Tenant, last_id: Int, end_id: Int, site_name: Str) -> List<Line> {
   db.all<Line>("""
     select entry.*, meter.name as meter, {site_name}::text as site, circuit, permit,
       case when kind = 'isolation' then array_to_string(points, chr(10)) end as points
