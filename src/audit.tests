@@ -142,6 +142,24 @@ test "a log of several batches has each entry once" {
   })
 }
 
+test "a log has each entry once, wherever gaps in its ids fall" {
+  with_server(() => {
+    admin = signed_in("admin")
+    rig = new_rig(admin, "depot")
+
+    // Batches that aren't full end at 1,000, 3,000, 7,000 and so on.
+    ids = [999, 1000, 1001, 3000, 7001, 1_000_000_000_000]
+    for id in ids {
+      with db.Pool = db.new_pool(), db.Db = test_db.of_scene() {
+        _ = db.execute_one<Int>("select setval('entry_id', {id}, false)")
+      }
+
+      expect rig.pass() == id
+      expect download(admin, rig.site, ["id"]) == ids.filter(at => at <= id).map(at => "{at}")
+    }
+  })
+}
+
 const naming: List<Str> = ["id", "result", "test_before_id", "test_after_id"]
 
 data Seat is Row { role: Text }

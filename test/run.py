@@ -198,6 +198,19 @@ def the_largest_reading_is_mailed_once(rig):
     assert len(mails) == 1 and "sue@example.com" in mails[0], mails
 
 
+def the_longest_voltages_are_logged_once(rig):
+    for route, start, logged in [
+        ("proving-tests", f'{{"source_id":{rig.source_id},"measured_volts":253.', "253.001"),
+        ("readings", '{"conductor":"L1","measured_volts":3.', "3.001"),
+    ]:
+        key = str(uuid.uuid4())
+        for size, status in [(65_537, 413), (65_536, 201), (65_535, 201)]:
+            body = start.ljust(size - 2, "0") + "1}"
+            assert send(rig.key, "POST", f"{rig.site}/{route}", body, copy=size, key=key)[0] == status
+        assert [line["result"] for line in rig.log() if line["measured_volts"] == logged] == ["failed"]
+    wait_until_told(rig)
+
+
 def wait_until_told(rig):
     readings = lambda: [line for line in rig.log() if line["kind"] == "reading"]
     wait_until(lambda: all(line["supervisor_told_at"] for line in readings() if line["reason"]))
@@ -390,6 +403,7 @@ try:
         downloads_hold_together_while_meters_post(Rig(admin, "audit"), pool)
         the_largest_reading_is_mailed_once(Rig(admin, "\u00e9" * 200))
         the_largest_failed_test_is_mailed(Rig(admin, "\U0001f50b" * 200), "\U0001f50b" * 200)
+        the_longest_voltages_are_logged_once(Rig(admin, "digits"))
         racing_failures_spoil_just_the_readings_beside_them(Rig(admin, "faulty"), pool)
         one_failed_test_spoils_a_backlog(Rig(admin, "spoiled"), pool)
         a_voltage_that_races_the_last_passes_stops_work_if_it_was_dead(Rig(admin, "stop"), pool)
