@@ -152,3 +152,58 @@ test "an admin who's added at the upgrade outranks one from before it" {
     expect signed_in("admin").post("/accounts/earlier/disable", "").status() == 204
   })
 }
+
+// ## The warning at a start
+
+const warning: Str = "no working admin has the admin's name"
+
+fn restart_warns(name: Str, password: Str = scenes.password) -> Bool {
+  since = scenarios.checkpoint()
+  restart_for(name, password)
+  expect anonymous().get("/healthz").status() == 200
+  since.was_logged(warning)
+}
+
+fn role_of(name: Str) -> Int { try_log_in(name, scenes.password).int_at("role") }
+
+test "a start warns of a disabled admin's address or a manager's, and not of a working admin's" {
+  with_server(() => {
+    (a_id, a_role) = (scenes.id_of("admin"), role_of("admin"))
+    expect not scenarios.Checkpoint {}.was_logged(warning)
+    for _ in 0..2 {
+      expect not restart_warns("admin") and role_of("admin") == a_role
+    }
+
+    expect not restart_warns("b")
+    expect not restart_warns("b", "another long password")
+    expect not restart_warns("admin")
+    (b, b_id) = (signed_in("b"), scenes.id_of("b"))
+    expect try_log_in("b", "another long password").status() == 401
+    expect is_outranked(signed_in("admin").post("/accounts/{b_id}/disable", ""))
+
+    expect b.post("/accounts/{a_id}/disable", "").status() == 204
+    expect restart_warns("admin")
+    expect try_log_in("admin", scenes.password).status() == 403
+    expect b.post("/accounts/{a_id}/enable", "").status() == 204
+    expect not restart_warns("admin")
+    expect is_outranked(signed_in("admin").post("/accounts/{b_id}/disable", ""))
+
+    code = mailed_code("ann", () => { expect b.post("/accounts", email_of("ann")).status() == 201 })
+    expect use_code(code, scenes.password).status() == 204
+    expect restart_warns("ann", "another long password")
+    expect signed_in("ann").post("/accounts", email_of("bo")).status() == 403
+  })
+}
+
+test "a start doesn't warn of an admin from before ranks, whom the next admin can disable" {
+  earlier: Sql = """
+    insert into st_member (id, name, login_name, confirmed_name, role, stamp)
+    values ('earlier', 'admin@example.com', 'admin@example.com', 'admin@example.com', 1, '')
+    """
+  scenes.with_server_on(database.Migrations.steps[..steps_before_ranks], [earlier], () => {
+    expect not scenarios.Checkpoint {}.was_logged(warning)
+    expect not restart_warns("admin")
+    expect not restart_warns("b")
+    expect signed_in("b").post("/accounts/earlier/disable", "").status() == 204
+  })
+}
