@@ -1,6 +1,8 @@
 import random
 import sql
-import server/scenarios { anonymous, start }
+import unix
+import server/scenarios { HostProcess, anonymous, checkpoint, start, start_command, wait }
+import server/test_db
 import ./scenes { new_manager, email_of, signed_in, mailed_code, use_code, try_log_in, with_server }
 
 with scenarios
@@ -128,7 +130,7 @@ test "a disabled admin can do nothing on any route, even with a mailed code" {
     restart_for("b")
     expect signed_in("b").post("/accounts/{a.id}/disable", "").status() == 204
 
-    since = scenarios.checkpoint()
+    since = checkpoint()
     _ = anonymous().post("/forgot", email_of("admin"))
     expect scenarios.consistently(20s, () => since.outgoing_calls("MAIL").is_empty())
     expect use_code(code, "another long password").status() == 403
@@ -158,7 +160,7 @@ test "an admin who's added at the upgrade outranks one from before it" {
 const warning: Str = "no working admin has the admin's name"
 
 fn restart_warns(name: Str, password: Str = scenes.password) -> Bool {
-  since = scenarios.checkpoint()
+  since = checkpoint()
   restart_for(name, password)
   expect anonymous().get("/healthz").status() == 200
   since.was_logged(warning)
@@ -205,5 +207,80 @@ test "a start doesn't warn of an admin from before ranks, whom the next admin ca
     expect not restart_warns("admin")
     expect not restart_warns("b")
     expect signed_in("b").post("/accounts/earlier/disable", "").status() == 204
+  })
+}
+
+// ## Copies that start together
+
+// Returns the rank of each admin who has been saved, by their address.
+fn ranks() -> Map<Text, Int> {
+  Map.of(test_db.rows("select name, role from st_member where role > 0"), row => {
+    [some(name), some(role)] = row else panic("neither can be null")
+    (copy name, role.to_int() else panic("a role is a number"))
+  })
+}
+
+fn start_copy(name: Str, port: Int) -> HostProcess {
+  settings = scenes.settings_for(name).map(setting => setting.replace(" ", `\ `))
+  start_command("PORT={port} {settings.join(" ")}")
+}
+
+const round_trip = 20ms
+
+// Stalls these copies at random until all of them serve. Meanwhile no admin's rank may change, and
+// each new one has to be above those that were there before it.
+fn race(copies: [HostProcess], edit rng: random.Rng) {
+  var earlier = ranks()
+  for _ in 0..1000 {
+    stall_or_resume: unix.SignalKind = if rng.below(2) == 0 { :stop } else { :cont }
+    if rng.below(3) == 0 { copies[rng.below(copies.size)].signal(stall_or_resume) }
+    wait(round_trip)
+
+    now = ranks()
+    expect earlier.all((name, rank) => now.get(name) == some(rank))
+    expect now.all((name, rank) => earlier.has(name) or earlier.all((_, other) => rank > other))
+    if copies.all(process => process.stderr().contains("audit: begins")) { return }
+    earlier = now
+  }
+
+  panic("a copy never began to serve")
+}
+
+test "a start warns exactly if no working admin has its address, whichever copy starts beside it" (
+  seed: u64,
+) {
+  set_time_limit(10m)
+  with_server(() => {
+    _ = new_manager("ann")
+    left_id = scenes.id_of("admin")
+    restart_for("b")
+    expect signed_in("b").post("/accounts/{left_id}/disable", "").status() == 204
+
+    var rng = random.new(seed)
+    scenarios.set_peer("sql", :slow(round_trip))
+    for round in 0..3 {
+      used: List<Text> = ["b", "B", "admin", "ann"]
+      names = List.filled_by(3, _ => if rng.below(3) == 0 {
+        used[rng.below(4)]
+      } else {
+        "new{round}{rng.below(2)}"
+      })
+
+      copies = List.filled_by(names.size, at => start_copy(names[at], 9000 + at))
+      race(copies, edit rng)
+      for at, name in names {
+        log = copies[at].stderr()
+        expect log.contains(warning) == (name == "admin" or name == "ann")
+
+        // Postgres ends a transaction that's stalled for 3 s, and the copy then says what happened.
+        if log.contains("the admin can't be added") {
+          expect log.contains("idle for longer than its limit")
+        } else {
+          expect ranks().has("{name.lower_ascii()}@example.com") == (name != "ann")
+        }
+
+        copies[at].signal(:kill)
+      }
+    }
   })
 }

@@ -21,13 +21,16 @@ pub fn with_server(scene: fn()) { with_server_on(database.Migrations.steps, [], 
 
 // The server starts on a database that has had these migrations, and then these statements.
 pub fn with_server_on(migrations: [db.Step], inserts: [Sql], scene: fn()) {
-  settings: List<Text> = [
-    "ADMIN_EMAIL=admin@example.com",
+  test_db.run(main.main, migrations, settings: settings_for("admin"), inserts: inserts, scene)
+}
+
+pub fn settings_for(admin: Str) -> List<Text> {
+  [
+    "ADMIN_EMAIL={admin}@example.com",
     "ADMIN_PASSWORD={password}",
     "SMTP={mail_relay_address("smtp")}",
     "MAIL_FROM=log@example.com",
   ]
-  test_db.run(main.main, migrations, settings: settings, inserts: inserts, scene)
 }
 
 pub fn try_log_in(name: Str, given: Str) -> Reply {
