@@ -31,6 +31,9 @@ None.
     tolerance passes.
 13. A retry is never logged again, however it's written.
 14. A disabled admin can do nothing until a later admin enables them.
+15. A start says that no working admin has its address only if that's true.
+16. A restart never enables an admin, or changes their rank or password. A new admin outranks all
+    earlier ones, even if two copies start together.
 
 ## Other rules
 - A record is timed when it arrives, and a meter can't give a time of its own. That stops
@@ -75,9 +78,11 @@ None.
 - A meter's key keeps working after the manager who made it has left. Revoking it doesn't withdraw
   the meter's earlier tests.
 - Any account can add a site. An admin sees only the sites that they manage, like anyone else.
-- Admins from before they had ranks are equals, so none can disable another. A new one outranks them
-  all. The `role` in the reply to a login is that rank, and ranks may skip numbers.
+- Admins from before they had ranks are equals, so none can disable another. The `role` in the reply
+  to a login is an admin's rank, and ranks may skip numbers.
 - An `ADMIN_EMAIL` that a manager already has doesn't make them an admin.
+- If the database fails as a later admin is being added, the server may start without them, and logs
+  "the admin can't be added". The next start adds them.
 - The accounts that an admin invited keep working after that admin is disabled.
 - A site's last manager can't be removed, but can be disabled. Nobody then reaches its log until an
   admin enables them again. An account that's disabled, or only invited, counts as a manager, so the

@@ -142,6 +142,9 @@ change as a number, so the conductor `-Q1` is written `'-Q1`.
 An admin can disable and enable any who was added earlier. Trying it on themselves or on a later one
 gets 403 `outranked`. A restart never enables an admin, or changes their rank or password.
 
+A start warns that "no working admin has the admin's name" if `ADMIN_EMAIL` is a disabled admin's or
+a manager's, and goes on serving. An enabled admin's address gets no warning, whatever their rank.
+
 ## Downloading a period
 An entry of any kind is in the period if its `taken_at` is at or after `from`, and before `to`. Each
 is a time such as `2027-03-01T00:00:00Z`, with up to six decimal places. It may have an offset such
@@ -288,5 +291,7 @@ which meter's key is replaced or revoked.
   while meters are posting. A plain model cuts the whole log, and is compared with each file.
 - That a download reads only a few rows for each entry, whichever kind its site went without.
 - Accounts, which admin outranks which, and that a disabled one can do nothing.
+- Which starts warn about the admin, and that each new admin outranks the earlier ones, even when
+  several copies start together.
 - That a body over the limit gets 413 on every route.
 - Two copies of the built server racing each other.

@@ -11,6 +11,9 @@ limits src/main.stet
   only src/isolating may use src/access.isolations_to_change, src/access.changes_to_log
   nobody may use db.unchecked
 
+  // No admin is high enough to give a new one their rank, so the server does that itself.
+  only src/accounts may use members.allowed_by_app
+
   // The proof that keeps sites apart can't see a way round a table's owner, so there's none but these.
   only src/access may use owned.owner_by_row_in
   only src/settling, src/isolating may use jobs_sql.Times.when_due_as_owner

@@ -29,15 +29,31 @@ pub fn add_routes(edit router: http.Router<Text>) {
   })
 }
 
-// Adds the admin in the settings, if that address is new, with a rank above every other. Each start
-// draws its own, so there's no tie even if two copies start together.
+// Adds the admin in the settings, if that address is new. Otherwise the library warns unless an
+// enabled account has both the address and at least the role that's asked for. So this asks for the
+// lowest, and a new admin gets their rank in the transaction that adds them.
 //
 // This is safe to repeat, and a connection that's reset meanwhile mustn't keep the server down.
 pub fn add_admin() {
-  backoff.retry(() => {
-    rank = row.required(db.execute_one<Int>("select nextval('admin_rank')"))
-    members.add_admin_from_env("ADMIN_EMAIL", "ADMIN_PASSWORD", accounts, rank)
-  }, should_retry: e => e.status >= 500)
+  backoff.retry(
+    () => members.add_admin_from_env_with(
+      "ADMIN_EMAIL",
+      "ADMIN_PASSWORD",
+      accounts,
+      lowest_admin_role,
+      rank_highest,
+    ),
+    should_retry: e => e.status >= 500,
+  )
+}
+
+// The lock has admins saved in the order of their ranks, even if two copies start together.
+fn rank_highest(edit tx: Tx, added: members.NewMember) {
+  _ = tx.execute_and_count(
+    "select pg_advisory_xact_lock(hashtext(current_schema() || '.admin_rank'))"
+  )
+  rank = row.required(tx.execute_one<Int>("select nextval('admin_rank')"))
+  members.set_role(edit tx, added.id, rank, members.allowed_by_app(), accounts)
 }
 
 pub fn mail_codes(sender: smtp.Address) {

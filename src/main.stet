@@ -9,6 +9,7 @@ import server/config
 import server/db { Db }
 import server/http
 import server/mail
+import server/members
 import server/owned
 import server/session
 import server/session_sql
@@ -41,6 +42,9 @@ claim never uses settling.settle except [
 
 // Only `rejudge` can make an isolation dead, since the others only close one.
 claim never uses isolating.save except [isolating.rejudge, isolating.close, isolating.run_out]
+
+// Only an admin who's being added is given a rank.
+claim never uses members.set_role except [accounts.add_admin]
 
 // A request can only come by a site through these.
 claim never uses tables.Admits.admit_in except [access.site_of_manager]

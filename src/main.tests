@@ -580,7 +580,7 @@ test "whatever fails as an isolation runs out, it's closed once and the supervis
 test "the server comes back from a power cut, though its connection is reset as it adds the admin" {
   check_lapse_is_told(
     () => simulate(
-      replay: "random_fault(step, 1), random_fault(step, 4), random_fault(step, 9), random_fault(step, 10), order(3577641472), dice(89104)",
+      replay: "random_fault(step, 1), random_fault(step, 15), random_fault(step, 16), order(4015401472), dice(198544)",
       () => wait(2s),
     )
   )
