@@ -137,6 +137,22 @@ test "what's out of range or isn't a number is refused, and so is a manager's fo
   })
 }
 
+test "a voltage of the wrong kind is told that it must be a number" {
+  with_server(() => {
+    rig = new_rig(signed_in("admin"), "depot")
+    for sent in ["true", "[1]", `{}`] {
+      for reply in [rig.read(sent), rig.test_at(sent)] {
+        expect is_refused(reply, "measured_volts")
+        expect reply.text_at("error").starts_with("measured_volts: must be a number")
+      }
+    }
+
+    expect logged(rig).is_empty()
+    expect rig.read(`"0.2"`).status() == 201 and rig.read("3.0004").status() == 201
+    expect logged(rig) == ["0.200|failed|no_test_before", "3.001|failed|voltage_present"]
+  })
+}
+
 test "a voltage may be in quotes" {
   with_server(() => {
     rig = new_rig(signed_in("admin"), "depot")
