@@ -57,7 +57,8 @@ None.
   the 0 V reading is accepted, and the supervisor is told of the other.
 - A meter's posts aren't limited, so one that's stuck can send the supervisor a mail for each
   reading.
-- A meter's voltage may be in quotes, if what's between them is a JSON number.
+- A meter's voltage may be in quotes, if what's between them is a JSON number. One that's a boolean,
+  a list or an object gets 400, whose `error` begins "measured_volts: must be a number".
 - Both edges of a window count, and so do both edges of a tolerance.
 - One pair of tests can bracket any number of readings, and one test can end a bracket and begin the
   next. The two tests needn't use the same source.

@@ -293,5 +293,6 @@ which meter's key is replaced or revoked.
 - Accounts, which admin outranks which, and that a disabled one can do nothing.
 - Which starts warn about the admin, and that each new admin outranks the earlier ones, even when
   several copies start together.
+- That each field of a body that takes a number says so, if it's sent a boolean, a list or an object.
 - That a body over the limit gets 413 on every route.
 - Two copies of the built server racing each other.

@@ -1,7 +1,8 @@
 // A voltage as a meter sent it, with any number of places. The log has three, and so does every
 // limit, so all that matters of the rest is whether they're zeros.
 import decimal
-import json
+import format { Writer }
+import json { Json }
 import ./values { ExactVolts, Volts }
 import ./voltage
 
@@ -11,23 +12,29 @@ pub type Measured { below: Volts, above: Volts }
 
 pub Measured is Equal
 
-// One that lies between two voltages is written as their midpoint.
-pub Measured is Shown {
-  fn text(self) -> Text { decimal.text(5 * (@below.units + @above.units), 4) }
+// This isn't left to FromText, whose reader says that a boolean or a list "must be a string".
+pub Measured is Json {
+  // One that lies between two voltages is written as their midpoint.
+  fn put_to(self, edit out: json.Out, _: format.Levels) {
+    out.put_digits(decimal.text(5 * (@below.units + @above.units), 4))
+  }
+
+  fn get_from<I: format.Reader of json.In>(edit input: I, _: format.Levels) -> Measured? {
+    // A number may be in quotes, but the error for any other kind only suggests a number.
+    cases = format.Kind.all.map(kind => if kind is :number | :string { some(0) } else { none })
+    _ = try input.case_by_kind(cases, usual: [:number])
+    input.read_or_unfit(parse(try input.digits()), "must be a number from -2000000 to 2000000")
+  }
 }
 
-pub Measured is FromText {
-  is_number = true
-  misfit = "must be a number from -2000000 to 2000000"
-  fn read(text: Str) -> Measured? {
-    _ = try json.Number.of(text)
-    written = try decimal.split(text)
-    (whole, has_more) = try count_millivolts(written)
-    inner = try Volts.of(ExactVolts.units(whole))
-    outer = try Volts.of(if has_more { inner + 0.001 } else { inner })
-    if written.is_negative { return Measured { below: -outer, above: -inner } }
-    Measured { below: inner, above: outer }
-  }
+fn parse(text: Str) -> Measured? {
+  _ = try json.Number.of(text)
+  written = try decimal.split(text)
+  (whole, has_more) = try count_millivolts(written)
+  inner = try Volts.of(ExactVolts.units(whole))
+  outer = try Volts.of(if has_more { inner + 0.001 } else { inner })
+  if written.is_negative { return Measured { below: -outer, above: -inner } }
+  Measured { below: inner, above: outer }
 }
 
 // Returns how many whole millivolts a number is from zero, and whether it's any further. It's none

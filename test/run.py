@@ -211,6 +211,17 @@ def the_longest_voltages_are_logged_once(rig):
     wait_until_told(rig)
 
 
+def the_deepest_list_is_not_a_voltage(rig):
+    for route, start in [
+        ("proving-tests", f'{{"source_id":{rig.source_id},"measured_volts":'),
+        ("readings", '{"conductor":"L1","measured_volts":'),
+    ]:
+        depth = (65_535 - len(start)) // 2
+        status, text = send(rig.key, "POST", f"{rig.site}/{route}", start + "[" * depth + "]" * depth + "}")
+        assert (status, json.loads(text)["error"]) == (400, "measured_volts: must be a number"), text
+    assert rig.log() == []
+
+
 def wait_until_told(rig):
     readings = lambda: [line for line in rig.log() if line["kind"] == "reading"]
     wait_until(lambda: all(line["supervisor_told_at"] for line in readings() if line["reason"]))
@@ -404,6 +415,7 @@ try:
         the_largest_reading_is_mailed_once(Rig(admin, "\u00e9" * 200))
         the_largest_failed_test_is_mailed(Rig(admin, "\U0001f50b" * 200), "\U0001f50b" * 200)
         the_longest_voltages_are_logged_once(Rig(admin, "digits"))
+        the_deepest_list_is_not_a_voltage(Rig(admin, "lists"))
         racing_failures_spoil_just_the_readings_beside_them(Rig(admin, "faulty"), pool)
         one_failed_test_spoils_a_backlog(Rig(admin, "spoiled"), pool)
         a_voltage_that_races_the_last_passes_stops_work_if_it_was_dead(Rig(admin, "stop"), pool)
