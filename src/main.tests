@@ -452,7 +452,7 @@ fn logged_in(file: Str) -> List<Logged> {
     })
 }
 
-// Returns the ids that the ticket and rules 8 and 10 put in a period's file.
+// Returns the ids that rules 8 and 9 of NOTES.md put in a period's file.
 fn modeled_period(log: [Logged], from: Moment?, to: Moment?) -> Set<Text> {
   var ids = Set<Text>()
   for at, entry in log {
