@@ -1,7 +1,7 @@
 import server/access_test { Customer }
 import server/scenarios { Reply, TestClient }
 import server/two_worlds
-import ./scenes { Rig, feeder, new_key, new_manager, new_meter, new_rig, signed_in, with_server }
+import ./scenes { Rig, feeder, new_manager, new_rig, signed_in, with_server }
 
 with scenarios
 
@@ -11,8 +11,7 @@ fn set_up_site(name: Str) -> Customer {
   seat = "{rig.site}/managers/{scenes.id_of("{name}.leaver")}"
   expect manager.put(seat, "").status() == 204
 
-  lost_path = new_meter(manager, rig.site, "{name} lost meter")
-  lost = new_key(manager, lost_path)
+  lost = rig.with_new_meter(manager, "{name} lost meter")
   isolation_id = manager.post("{rig.site}/isolations", feeder.replace("Feeder", name)).int_at("id")
   expect rig.read_on(isolation_id, "L1-E").status() == 201
   reading = "\{\"conductor\":\"{name} feeder\",\"measured_volts\":0}"
@@ -31,7 +30,7 @@ fn set_up_site(name: Str) -> Customer {
     ],
     leavers: [
       (leaver, manager.new_request("DELETE", seat, "")),
-      (lost, manager.new_request("DELETE", "{lost_path}/key", "")),
+      (lost.meter, manager.new_request("DELETE", "{lost.meter_path}/key", "")),
     ],
   }
 }
@@ -110,7 +109,7 @@ test "meters that happen on the same idempotency key don't get each other's repl
   with_server(() => {
     admin = signed_in("admin")
     rig = new_rig(admin, "depot")
-    neighbor = Rig { ..rig, meter: new_key(admin, new_meter(admin, rig.site, "M-2")) }
+    neighbor = rig.with_new_meter(admin)
     other = new_rig(admin, "yard")
     for at, poster in [rig, neighbor, other] {
       reply = poster.read("0", key: "1")

@@ -192,7 +192,7 @@ test "a download never names a first test that was still being saved as its batc
   with_server(() => {
     admin = signed_in("admin")
     rig = new_rig(admin, "depot")
-    slow = Rig { ..rig, meter: scenes.new_key(admin, scenes.new_meter(admin, rig.site, "M-2")) }
+    slow = rig.with_new_meter(admin)
     _ = rig.pass()
     add_passed_tests(498)
 

@@ -363,8 +363,15 @@ test "an older build's verdicts stay, and each reading that it left waiting gets
     since = checkpoint()
     if volts is some(measured) {
       for meter_id in [1, 2] {
-        meter = scenes.new_key(admin, "{site}/meters/{meter_id}")
-        expect scenes.Rig { site, source_id: 1, meter }.test_at(measured).status() == 201
+        meter_path = "{site}/meters/{meter_id}"
+        rig = scenes.Rig {
+          site,
+          source_id: 1,
+          meter_path,
+          meter: scenes.new_key(admin, meter_path),
+        }
+
+        expect rig.test_at(measured).status() == 201
       }
     }
 

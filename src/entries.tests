@@ -2,7 +2,7 @@
 import random
 import tasks
 import server/scenarios { Reply, kill, move_clock, start }
-import ./scenes { Rig, breaks, download, new_key, new_meter, new_rig, signed_in, with_server }
+import ./scenes { Rig, breaks, download, new_rig, signed_in, with_server }
 
 with scenarios
 
@@ -55,8 +55,7 @@ fn check_logged_once(steps: [Step]) {
   with_server(() => {
     var admin = signed_in("admin"), posted = List<Posted>()
     site = new_rig(admin, "depot")
-    paths = Meter.all.map(meter => new_meter(admin, site.site, meter.name))
-    var rigs = paths.map(path => Rig { ..site, meter: new_key(admin, path) })
+    var rigs = Meter.all.map(meter => site.with_new_meter(admin, meter.name))
     for step in steps {
       match step {
         :measure(meter, measurement) => {
@@ -65,11 +64,8 @@ fn check_logged_once(steps: [Step]) {
           posted.push(Posted { meter, measurement, key, id })
         }
         :retry_all => for first in posted { retry(rigs[Int(first.meter)], first) }
-        :replace_key(meter) => rigs[Int(meter)].meter = new_key(admin, paths[Int(meter)])
-        :revoke_and_issue_key(meter) => {
-          expect admin.delete("{paths[Int(meter)]}/key").status() == 204
-          rigs[Int(meter)].meter = new_key(admin, paths[Int(meter)])
-        }
+        :replace_key(meter) => rigs[Int(meter)].replace_key(admin)
+        :revoke_and_issue_key(meter) => rigs[Int(meter)].revoke_and_issue_key(admin)
         :an_hour_passes => move_clock(1h)
         :over_a_day_passes => {
           move_clock(25h)
@@ -110,8 +106,7 @@ test "retries that race under a new key get their test, though its source has be
     var rig = new_rig(admin, "depot")
     first = rig.test_at("230", key: "first").body
     expect admin.delete("{rig.site}/sources/{rig.source_id}").status() == 204
-    expect admin.delete("{rig.site}/meters/1/key").status() == 204
-    rig.meter = new_key(admin, "{rig.site}/meters/1")
+    rig.revoke_and_issue_key(admin)
     expect tasks
       .map_index(3, _ => rig.test_at("230", key: "first"))
       .all(again => again.body == first)
@@ -232,7 +227,7 @@ test "a post under a used key is a retry exactly if it would be logged the same"
       ids.push(rig.post(first.route, first.any_body(edit rng), "{key}").int_at("id"))
     }
 
-    if rng.below(2) == 0 { rig.meter = new_key(admin, "{rig.site}/meters/1") }
+    if rng.below(2) == 0 { rig.replace_key(admin) }
     for key, sent in measurements {
       again = rig.post(sent.route, sent.any_body(edit rng), "{key}")
       expect again.status() == 201 and again.int_at("id") == ids[key]

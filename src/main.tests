@@ -5,8 +5,7 @@ import time
 import server/scenarios { TestClient, becomes_true, checkpoint, move_clock, wait }
 import server/test_db
 import ./scenes {
-  Job, Rig, columns_of, download, new_job, new_key, new_meter, new_rig, new_site, signed_in,
-  with_server,
+  Job, Rig, columns_of, download, new_job, new_rig, new_site, rig_at, signed_in, with_server,
 }
 import ./values { Volts }
 
@@ -141,9 +140,9 @@ fn set_up(admin: TestClient) -> Map<(Meter, Source), Rig> {
     })
 
     for meter in Meter.all.filter(meter => meter.site == site) {
-      key = new_key(admin, new_meter(admin, path, meter.name))
+      rig = rig_at(admin, path, source_ids[0], meter.name)
       for source in Source.all {
-        rigs[(meter, source)] = Rig { site: path, source_id: source_ids[Int(source)], meter: key }
+        rigs[(meter, source)] = Rig { ..rig, source_id: source_ids[Int(source)] }
       }
     }
   }

@@ -50,11 +50,7 @@ data Day { manager: TestClient, b: Rig, t1: Moment, t2: Moment }
 fn do_three_jobs(during_second: fn()) -> Day {
   manager = signed_in("admin")
   a = new_rig(manager, "depot")
-  [b, c] = ["B", "C"].map(name => Rig {
-    ..a,
-    meter: scenes.new_key(manager, scenes.new_meter(manager, a.site, name)),
-  }) else panic("there are two")
-
+  (b, c) = (a.with_new_meter(manager, "B"), a.with_new_meter(manager, "C"))
   _ = (a.pass(), a.read_dead(), a.pass())
   t1 = pause()
 

@@ -9,7 +9,7 @@ test "a reading is provisional until the same meter passes its second test" {
   with_server(() => {
     admin = signed_in("admin")
     rig = new_rig(admin, "depot")
-    neighbor = Rig { ..rig, meter: scenes.new_key(admin, scenes.new_meter(admin, rig.site, "M-2")) }
+    neighbor = rig.with_new_meter(admin)
     before = rig.pass()
     move_clock(4m)
     (first, second) = (rig.read_dead(), rig.read_dead())
@@ -111,7 +111,7 @@ test "a first test that's sent again doesn't pass for the second, even with a ne
     before = rig.test_at("230", key: "first").int_at("id")
     id = rig.read_dead()
     expect rig.test_at("230", key: "first").int_at("id") == before
-    rig.meter = scenes.new_key(admin, "{rig.site}/meters/1")
+    rig.replace_key(admin)
     expect rig.test_at("230", key: "first").int_at("id") == before
     expect rig.outcome(id) == "provisional"
   })
@@ -123,8 +123,7 @@ test "a first test that's sent again doesn't pass for the second, once its key w
     var rig = new_rig(admin, "depot")
     before = rig.test_at("230", key: "first").int_at("id")
     id = rig.read_dead()
-    expect admin.delete("{rig.site}/meters/1/key").status() == 204
-    rig.meter = scenes.new_key(admin, "{rig.site}/meters/1")
+    rig.revoke_and_issue_key(admin)
     again = rig.test_at("230", key: "first")
     expect rig.outcome(id) == "provisional"
     expect again.int_at("id") == before
@@ -275,8 +274,7 @@ test "a reading is only a retry if it names the same isolation" {
 
     // Revoking the key makes the library forget, so that only the fingerprint can tell.
     for at, body in [`,"isolation_id":1}`, `,"isolation_id":2}`, "}", `,"isolation_id":null}`] {
-      expect job.manager.delete("{job.a.site}/meters/1/key").status() == 204
-      job.a.meter = scenes.new_key(job.manager, "{job.a.site}/meters/1")
+      job.a.revoke_and_issue_key(job.manager)
       again = job.a.post("readings", `{"conductor":"L1-E","measured_volts":0.2` + body, "k")
       expect (again.int_at("id") == first) == (at == 0)
     }

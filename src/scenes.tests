@@ -97,12 +97,29 @@ pub fn new_key(manager: TestClient, meter_path: Str) -> TestClient {
 }
 
 // A meter, and the site and the source that it's used at.
-pub data Rig { site: Text, source_id: Int, meter: TestClient }
+pub data Rig { site: Text, source_id: Int, meter_path: Text, meter: TestClient }
 
 pub fn new_rig(manager: TestClient, name: Str, max_dead: Volts = 3) -> Rig {
   site = new_site(manager, name, max_dead)
-  meter = new_key(manager, new_meter(manager, site, "{name} meter"))
-  Rig { source_id: new_source(manager, site), site, meter }
+  rig_at(manager, site, new_source(manager, site), "{name} meter")
+}
+
+// Adds a meter of this name to a site that already has its source.
+pub fn rig_at(manager: TestClient, site: Str, source_id: Int, name: Str) -> Rig {
+  meter_path = new_meter(manager, site, name)
+  Rig { site, source_id, meter_path, meter: new_key(manager, meter_path) }
+}
+
+pub fn Rig.with_new_meter(self, manager: TestClient, name: Str = "M-2") -> Rig {
+  rig_at(manager, @site, @source_id, name)
+}
+
+pub fn Rig.replace_key(edit self, manager: TestClient) { @meter = new_key(manager, @meter_path) }
+
+// Unlike replacing the key, this makes the library forget the meter's idempotency keys.
+pub fn Rig.revoke_and_issue_key(edit self, manager: TestClient) {
+  expect manager.delete("{@meter_path}/key").status() == 204
+  @replace_key(manager)
 }
 
 pub fn Rig.post(self, route: Str, body: Str, key: Str? = none) -> Reply {
@@ -148,11 +165,7 @@ pub data Job { manager: TestClient, id: Int, a: Rig, b: Rig, c: Rig }
 
 pub fn new_job(manager: TestClient, minutes: Int = 60) -> Job {
   a = new_rig(manager, "depot")
-  [b, c] = ["B", "C"].map(name => Rig {
-    ..a,
-    meter: new_key(manager, new_meter(manager, a.site, name)),
-  }) else panic("there are two")
-
+  (b, c) = (a.with_new_meter(manager, "B"), a.with_new_meter(manager, "C"))
   id = manager.post("{a.site}/isolations", feeder.replace(":60", ":{minutes}")).int_at("id")
   Job { manager, id, a, b, c }
 }

@@ -145,7 +145,7 @@ test "a failed test at once fails its own meter's waiting readings, for good" {
   with_server(() => {
     admin = signed_in("admin")
     rig = new_rig(admin, "depot")
-    other = Rig { ..rig, meter: scenes.new_key(admin, scenes.new_meter(admin, rig.site, "M-2")) }
+    other = rig.with_new_meter(admin)
     since = checkpoint()
     (passed, _) = (rig.pass(), other.pass())
     (ids, others) = ([rig.read_dead(), rig.read_dead()], other.read_dead())
@@ -236,11 +236,7 @@ test "a retry of a failed test spoils nothing, and nor does a post that's refuse
     retired_id = scenes.new_source(admin, rig.site)
     expect admin.delete("{rig.site}/sources/{retired_id}").status() == 204
     (failed, _, id) = (rig.test_at("0", key: "first").int_at("id"), rig.pass(), rig.read_dead())
-    if each(false, true) {
-      expect admin.delete("{rig.site}/meters/1/key").status() == 204
-      rig.meter = scenes.new_key(admin, "{rig.site}/meters/1")
-    }
-
+    if each(false, true) { rig.revoke_and_issue_key(admin) }
     expect rig.test_at("0", key: "first").int_at("id") == failed
     expect Rig { ..rig, source_id: retired_id }.test_at("0").status() == 409
     expect rig.outcome(id) == "provisional"
