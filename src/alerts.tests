@@ -1,11 +1,9 @@
 import server/scenarios {
   becomes_true, checkpoint, consistently, kill, last_as_reply, move_clock, set_peer, start, wait,
 }
-import ./scenes { Rig, feeder, new_job, new_rig, signed_in, with_server }
+import ./scenes { Rig, feeder, new_job, new_rig, signed_in, supervisor_mail, with_server }
 
 with scenarios
-
-const to_supervisor: Str = "MAIL depot.supervisor@example.com"
 
 fn is_told(rig: Rig, id: Int) -> Bool {
   rig.meter.get("{rig.site}/readings/{id}").json_at("told_at") != "null"
@@ -21,7 +19,7 @@ test "the site's supervisor gets one mail for a failed reading, and none for an 
     expect becomes_true(5s, () => is_told(rig, id))
     expect consistently(10s, () => since.outgoing_calls("MAIL").size == 1)
 
-    sent = last_as_reply(since.outgoing_calls(to_supervisor))
+    sent = last_as_reply(supervisor_mail(since))
     expect sent.header("subject") == "Not proved dead: Feeder 4, L1 at depot"
     for part in ["in the 5 minutes after", "Meter: depot meter", "0.200 V", "Log entry: {id}"] {
       expect sent.contains(part)
@@ -35,10 +33,10 @@ test "the mail says why a reading failed" {
     since = checkpoint()
     live = rig.read("230").int_at("id")
     expect becomes_true(5s, () => is_told(rig, live))
-    expect last_as_reply(since.outgoing_calls(to_supervisor)).contains("limit of 3.000 V")
+    expect last_as_reply(supervisor_mail(since)).contains("limit of 3.000 V")
     untested = rig.read_dead()
     expect becomes_true(5s, () => is_told(rig, untested))
-    expect last_as_reply(since.outgoing_calls(to_supervisor)).contains("in the 5 minutes before")
+    expect last_as_reply(supervisor_mail(since)).contains("in the 5 minutes before")
   })
 }
 
@@ -82,7 +80,7 @@ fn mails_from(act: fn()) -> List<scenarios.Reply> {
   since = checkpoint()
   act()
   wait(5s)
-  since.outgoing_calls(to_supervisor).map(call => last_as_reply([call]))
+  supervisor_mail(since).map(call => last_as_reply([call]))
 }
 
 fn names_feeder(sent: scenarios.Reply) -> Bool {
@@ -123,9 +121,7 @@ test "a voltage still stops work if the isolation is closed before the mail can 
     since = checkpoint()
     set_peer("smtp", :ok)
     expect becomes_true(1m, () => is_told(job.a, id))
-    expect last_as_reply(since.outgoing_calls(to_supervisor))
-      .header("subject")
-      .starts_with("STOP WORK")
+    expect last_as_reply(supervisor_mail(since)).header("subject").starts_with("STOP WORK")
   })
 }
 

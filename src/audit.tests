@@ -2,22 +2,20 @@ import server/scenarios { becomes_true, move_clock, wait }
 import server/tables { Admits }
 import server/test_db
 import ./scenes {
-  Rig, all_columns, breaks, columns_of, download, feeder, new_rig, pause, shortly, signed_in,
-  while_locked, with_server,
+  Rig, all_columns, breaks, columns_of, download, execute, feeder, new_rig, pause, shortly,
+  signed_in, while_locked, while_no_status_can_change, with_server,
 }
 
 with scenarios
 
 // Pads the log with tests by the meter that took its first test.
 fn add_passed_tests(count: Int) {
-  with db.Pool = db.new_pool(), db.Db = test_db.of_scene() {
-    _ = db.must_change("""
-      insert into proving_test (id, site_id, meter_id, taken_at, source_id, measured_volts, passed)
-      select nextval('entry_id'), site_id, meter_id, taken_at, source_id, 230, true
-      from proving_test, generate_series(1, {count}::int)
-      where id = (select min(id) from proving_test)
-      """)
-  }
+  execute("""
+    insert into proving_test (id, site_id, meter_id, taken_at, source_id, measured_volts, passed)
+    select nextval('entry_id'), site_id, meter_id, taken_at, source_id, 230, true
+    from proving_test, generate_series(1, {count}::int)
+    where id = (select min(id) from proving_test)
+    """)
 }
 
 test "the log has a site's tests and readings in order, and no other site's" {
@@ -150,10 +148,7 @@ test "a log has each entry once, wherever gaps in its ids fall" {
     // Batches that aren't full end at 1,000, 3,000, 7,000 and so on.
     ids = [999, 1000, 1001, 3000, 7001, 1_000_000_000_000]
     for id in ids {
-      with db.Pool = db.new_pool(), db.Db = test_db.of_scene() {
-        _ = db.execute_one<Int>("select setval('entry_id', {id}, false)")
-      }
-
+      execute("select setval('entry_id', {id}, false)")
       expect rig.pass() == id
       expect download(admin, rig.site, ["id"]) == ids.filter(at => at <= id).map(at => "{at}")
     }
@@ -268,16 +263,6 @@ test "a site that's renamed during a download keeps its old name in that file" {
   })
 }
 
-// Keeps any change of status from being saved for a second.
-fn stall_changes() {
-  with db.Pool = db.new_pool(), db.Db = test_db.of_scene() {
-    db.transaction_no_retry(tx => {
-      _ = tx.execute_and_count("lock table isolation_change in share mode")
-      wait(1s)
-    })
-  }
-}
-
 test "a download has no dead row for readings that it has shown as provisional" {
   with_server(() => {
     job = scenes.new_job(signed_in("admin"))
@@ -286,7 +271,7 @@ test "a download has no dead row for readings that it has shown as provisional" 
 
     // Test 506 and its dead row, 507, are saved once the first batch has been read.
     (_, stalled, file) = tasks.all(
-      stall_changes,
+      () => while_no_status_can_change(() => wait(1s)),
       () => shortly(() => job.a.pass()),
       () => {
         wait(200ms)
@@ -388,7 +373,7 @@ test "a period leaves out a dead row that was still being saved, whose readings 
 
     // Test 7 and its dead row, 8, are saved before the first batch is read.
     (_, stalled, file) = tasks.all(
-      stall_changes,
+      () => while_no_status_can_change(() => wait(1s)),
       () => shortly(() => job.a.pass()),
       () => {
         wait(200ms)

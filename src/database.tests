@@ -3,7 +3,7 @@
 import sql
 import server/scenarios { becomes_true, checkpoint, move_clock }
 import server/test_db
-import ./scenes { breaks, new_job, new_meter, new_rig, signed_in, with_server }
+import ./scenes { breaks, execute, new_job, new_meter, new_rig, signed_in, with_server }
 import ./values { Volts }
 
 with scenarios
@@ -35,7 +35,7 @@ fn with_two_meters(scene: fn()) {
 fn time_of(id: Int) -> Moment { Moment.from_seconds(2_000_000_000) + 24h * id }
 
 fn insert_test(id: Int, taken_at: Moment, side: Side) {
-  _ = db.must_change("""
+  execute("""
     insert into proving_test (id, site_id, meter_id, taken_at, source_id, measured_volts, passed)
     select {id}, site_id, {side.meter_id}, {taken_at}, id, {if side.passed { 230 } else { 0 }},
       {side.passed}
@@ -48,20 +48,17 @@ fn insert_test(id: Int, taken_at: Moment, side: Side) {
 fn Bracket.insert(self, names: Int = -1) -> Int {
   id = 10 * (test_db.rows("select id from reading").size + 1)
   taken_at = time_of(id)
-  with db.Pool = db.new_pool(), db.Db = test_db.of_scene() {
-    if @earlier is some(side) { insert_test(id - 2, taken_at - side.gap, side) }
-    if @before is some(side) { insert_test(id - 1, taken_at - side.gap, side) }
-    if @after is some(side) { insert_test(id + 1, taken_at + side.gap, side) }
-    if @later is some(side) { insert_test(id + 2, taken_at + side.gap, side) }
-    _ = db.must_change("""
-      insert into reading (id, site_id, meter_id, taken_at, conductor, measured_volts,
-        max_dead_volts, window_minutes, closes_at, fails_at, test_before_id, heeds_failed_tests)
-      select {id}, id, 1, {taken_at}, 'L1', {@volts}, 3, 5, {taken_at + 5m}, {taken_at + 5m + 1us},
-        {@before.map(_ => id + names)}, true
-      from site
-      """)
-  }
-
+  if @earlier is some(side) { insert_test(id - 2, taken_at - side.gap, side) }
+  if @before is some(side) { insert_test(id - 1, taken_at - side.gap, side) }
+  if @after is some(side) { insert_test(id + 1, taken_at + side.gap, side) }
+  if @later is some(side) { insert_test(id + 2, taken_at + side.gap, side) }
+  execute("""
+    insert into reading (id, site_id, meter_id, taken_at, conductor, measured_volts,
+      max_dead_volts, window_minutes, closes_at, fails_at, test_before_id, heeds_failed_tests)
+    select {id}, id, 1, {taken_at}, 'L1', {@volts}, 3, 5, {taken_at + 5m}, {taken_at + 5m + 1us},
+      {@before.map(_ => id + names)}, true
+    from site
+    """)
   id
 }
 
@@ -354,12 +351,7 @@ test "an older build's verdicts stay, and each reading that it left waiting gets
   )
   scenes.with_server_on(Migrations.steps[..steps_before_upgrade], [old_log], () => {
     (admin, admin_id, site) = (signed_in("admin"), scenes.id_of("admin"), "/sites/tenant:old")
-    with db.Pool = db.new_pool(), db.Db = test_db.of_scene() {
-      _ = db.must_change(
-        "insert into st_seat (tenant, who, role) values ('tenant:old', {admin_id}, 'manager')"
-      )
-    }
-
+    execute("insert into st_seat (tenant, who, role) values ('tenant:old', {admin_id}, 'manager')")
     since = checkpoint()
     if volts is some(measured) {
       for meter_id in [1, 2] {

@@ -5,7 +5,8 @@ import time
 import server/scenarios { TestClient, becomes_true, checkpoint, move_clock, wait }
 import server/test_db
 import ./scenes {
-  Job, Rig, columns_of, download, new_job, new_rig, new_site, rig_at, signed_in, with_server,
+  Job, Rig, columns_of, download, new_job, new_rig, new_site, rig_at, signed_in, supervisor_mail,
+  supervisor_of, with_server,
 }
 import ./values { Volts }
 
@@ -109,7 +110,7 @@ fn modeled_log(steps: [Step], ids: [Text], site: Site, idle: Duration) -> List<T
         named = "{id_at(ids, reading.before, "")}|{id_at(ids, reading.after, "")}"
         facts = "{site.max_dead}|{reading.window}|{named}"
         if reading.has_failed() {
-          "{shown.volts}|failed||{facts}|{reading.outcome}|{site.name}.supervisor@example.com"
+          "{shown.volts}|failed||{facts}|{reading.outcome}|{supervisor_of(site.name)}"
         } else {
           "{shown.volts}|{reading.outcome}||{facts}||"
         }
@@ -188,7 +189,7 @@ fn check_against_model(steps: [Step]) {
         expect reply.json_at("test_after_id") == id_at(ids, reading.after, "null")
         if reading.has_failed() {
           failures += 1
-          mails = since.outgoing_calls("MAIL {step.meter.site.name}.supervisor@example.com")
+          mails = supervisor_mail(since, step.meter.site.name)
           mail =
             mails.first_where(mail => mail.body.words().last() == ids[at]) else panic("no mail")
           is_spoiled = reading.outcome.starts_with("test_failed")
@@ -519,7 +520,7 @@ test "whatever fails as a window closes, the reading fails and the supervisor is
       () => not test_db.rows("select id from reading where told_at is not null").is_empty(),
     )
     expect rig.outcome(id) == "no_test_after"
-    expect not since.outgoing_calls("MAIL depot.supervisor@example.com").is_empty()
+    expect not supervisor_mail(since).is_empty()
   })
 }
 
@@ -537,7 +538,7 @@ test "whatever fails while a meter posts a failed test, its reading fails and th
     )
     expect test_db.rows("select id from proving_test").size == 2
     expect rig.outcome(id) == "test_failed_after"
-    expect not since.outgoing_calls("MAIL depot.supervisor@example.com").is_empty()
+    expect not supervisor_mail(since).is_empty()
   })
 }
 

@@ -2,7 +2,7 @@
 import decimal { Unbounded }
 import random
 import server/scenarios { Reply, becomes_true, checkpoint }
-import ./scenes { Rig, download, new_rig, signed_in, with_server }
+import ./scenes { Rig, download, new_rig, signed_in, supervisor_mail, with_server }
 import ./values { ExactVolts, Volts }
 
 with scenarios
@@ -37,7 +37,7 @@ test "a fine voltage on a dead isolation makes it live, and stops work" {
     expect admin.get("{rig.site}/isolations/{id}").text_at("status") == "live"
     expect becomes_true(
       5s,
-      () => since.outgoing_calls("MAIL depot.supervisor@example.com").any(
+      () => supervisor_mail(since).any(
         mail => mail.body.starts_with("STOP WORK") and mail.body.contains("Measured: {shown} V")
       ),
     )
@@ -52,10 +52,7 @@ test "a test that shows next to nothing fails, and spoils the reading before it"
     _ = rig.pass()
     expect logged(rig)
       == ["230.000|passed|", "0.200|failed|test_failed_after", "0.000|failed|", "230.000|passed|"]
-    expect becomes_true(
-      5s,
-      () => since.outgoing_calls("MAIL depot.supervisor@example.com").size == 1,
-    )
+    expect becomes_true(5s, () => supervisor_mail(since).size == 1)
   })
 }
 

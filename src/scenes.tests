@@ -7,13 +7,15 @@ import sql
 import time
 import server/db { Schema }
 import server/scenarios {
-  Reply, TestClient, anonymous, as_user, becomes_true, checkpoint, last_as_reply,
-  mail_relay_address, move_clock, wait,
+  Checkpoint, OutgoingCall, Reply, TestClient, anonymous, as_user, becomes_true, checkpoint,
+  last_as_reply, mail_relay_address, move_clock, wait,
 }
 import server/test_db
 import ./database
 import ./main
 import ./values { Volts }
+
+// ## The server and its accounts
 
 pub const password: Str = "a long password for tests"
 
@@ -66,11 +68,20 @@ pub fn new_manager(name: Str) -> TestClient {
   signed_in(name)
 }
 
+// ## Sites and meters
+
+// Returns what has been mailed since then to the supervisor of the site with this name.
+pub fn supervisor_mail(since: Checkpoint, site_name: Str = "depot") -> List<OutgoingCall> {
+  since.outgoing_calls("MAIL {supervisor_of(site_name)}")
+}
+
+pub fn supervisor_of(site_name: Str) -> Text { "{site_name}.supervisor@example.com" }
+
 // Returns the path of a new site, whose window is five minutes.
 pub fn new_site(manager: TestClient, name: Str, max_dead: Volts = 3) -> Text {
   body = json.object()
     .put("name", name)
-    .put("supervisor_email", "{name}.supervisor@example.com")
+    .put("supervisor_email", supervisor_of(name))
     .put("window_minutes", 5)
     .put("max_dead_volts", max_dead)
     .finish()
@@ -156,7 +167,9 @@ pub fn time_at(reply: Reply, path: Str) -> Moment {
   time.parse(reply.text_at(path)) else panic("{path} isn't a time")
 }
 
-// The isolation in the ticket's cases.
+// ## Isolations
+
+// The body that opens an isolation with three points, for an hour.
 pub const feeder: Str =
   `{"circuit":"Feeder 4","permit":"PTW-118","points":["L1-E","L2-E","L3-E"],"minutes":60}`
 
@@ -192,7 +205,7 @@ pub fn Job.close(self) -> Reply { @manager.post("{@path()}/close", "") }
 
 // Lets a one-minute isolation run out, and keeps the job from finding it.
 pub fn Job.run_out_unnoticed(self) {
-  expect not breaks("", "update isolation set due_at = due_at + interval '1 day' where true")
+  execute("update isolation set due_at = due_at + interval '1 day' where true")
   move_clock(1m)
 }
 
@@ -212,6 +225,8 @@ pub fn Job.points(self, field: Str = "status") -> Text {
   shown = @manager.get(@path())
   List.filled_by(3, at => copy shown.json_at("points.{at}.{field}").trim_chars("\"")).join(" ")
 }
+
+// ## Downloads
 
 pub const all_columns: List<Str> = [
   "id", "taken_at", "kind", "meter", "measured_volts", "result", "source", "nominal_volts",
@@ -259,29 +274,42 @@ pub fn pause() -> Moment {
   now
 }
 
-// Sends a statement straight to the database, as a faulty route or another program could, and
-// returns whether this rule refused it.
+// ## The database
+
+// Sends a statement straight to the database, as a faulty route or another program could. It has to
+// affect a row.
+pub fn execute(statement: sql.Statement) {
+  with db.Pool = db.new_pool(), db.Db = test_db.of_scene() { _ = db.must_change(statement) }
+}
+
+// Returns whether this rule refused the statement.
 pub fn breaks(rule: Str, statement: sql.Statement) -> Bool {
-  with db.Pool = db.new_pool(), db.Db = test_db.of_scene() {
-    _ = db.must_change(statement) catch e {
-      expect e.operator_message().contains(rule)
-      return true
-    }
+  execute(statement) catch e {
+    expect e.operator_message().contains(rule)
+    return true
   }
 
   false
 }
 
-// Holds the locks that this query takes until `meanwhile` returns. That stalls a request at a
-// chosen statement, as a busy database could.
-pub fn while_locked(query: sql.Statement<Int>, meanwhile: fn()) {
+// These hold their locks until `meanwhile` returns. That stalls a request at a chosen statement, as
+// a busy database could.
+pub fn while_locked(query: sql.Statement, meanwhile: fn()) {
+  while_uncommitted(query, rows => {
+    expect rows > 0
+    meanwhile()
+  })
+}
+
+pub fn while_no_status_can_change(meanwhile: fn()) {
+  while_uncommitted("lock table isolation_change in share mode", _ => meanwhile())
+}
+
+fn while_uncommitted(statement: sql.Statement, meanwhile: fn(Int)) {
   var connection = test_db.of_scene()
   connection.idle_transaction_timeout = none
   with db.Pool = db.new_pool(), db.Db = connection {
-    db.transaction_no_retry(tx => {
-      expect not tx.all<Int>(query).is_empty()
-      meanwhile()
-    })
+    db.transaction_no_retry(tx => meanwhile(tx.execute_and_count(statement)))
   }
 }
 

@@ -1,6 +1,8 @@
 import tasks
 import server/scenarios { becomes_true, checkpoint, consistently, kill, move_clock, start, wait }
-import ./scenes { Rig, breaks, new_rig, shortly, signed_in, time_at, while_locked, with_server }
+import ./scenes {
+  Rig, breaks, new_rig, shortly, signed_in, supervisor_mail, time_at, while_locked, with_server,
+}
 
 with scenarios
 
@@ -160,7 +162,7 @@ test "a failed test at once fails its own meter's waiting readings, for good" {
     }
 
     wait(5s)
-    mails = since.outgoing_calls("MAIL depot.supervisor@example.com")
+    mails = supervisor_mail(since)
     expect mails.filter_map(mail => mail.body.words().last()?.to_int()).sorted() == ids[..]
     for part in ["failed a proving test after", "Proving unit", "0.000 V"] {
       expect mails.all(mail => mail.body.contains(part))
