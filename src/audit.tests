@@ -2,8 +2,8 @@ import server/scenarios { becomes_true, move_clock, wait }
 import server/tables { Admits }
 import server/test_db
 import ./scenes {
-  Rig, all_columns, breaks, columns_of, download, execute, feeder, new_rig, pause, shortly,
-  signed_in, while_locked, while_no_status_can_change, with_server,
+  Rig, all_columns, columns_of, download, execute, feeder, new_rig, pause, shortly, signed_in,
+  while_locked, while_no_status_can_change, with_server,
 }
 
 with scenarios
@@ -79,12 +79,6 @@ test "opening an isolation is an entry, which has its points one to a line" {
     _ = rig.pass()
     expect download(admin, rig.site, ["id", "kind", "isolation_id"])
       == ["1|proving_test|", "3|isolation|2", "4|proving_test|"]
-
-    expect breaks(
-      "change_is_never_rewritten",
-      "update isolation_change set status = 'dead' where true",
-    )
-    expect breaks("change_is_never_deleted", "delete from isolation_change where true")
   })
 }
 

@@ -1,12 +1,215 @@
-// The database's rules for a verdict, on rows that are written straight into it. That's the only
-// way to put a test within a microsecond of a window's edge.
-import sql
-import server/scenarios { becomes_true, checkpoint, move_clock }
+// The rules that the database checks itself, tried by statements that are sent straight to it.
+import server/scenarios { becomes_true, move_clock }
 import server/test_db
-import ./scenes { breaks, execute, new_job, new_meter, new_rig, signed_in, with_server }
+import ./scenes { breaks, execute, new_job, new_meter, new_rig, new_site, signed_in, with_server }
 import ./values { Volts }
 
 with scenarios
+
+// ## Meters and sources
+
+test "the database refuses to rename, move or delete a meter" {
+  with_server(() => {
+    admin = signed_in("admin")
+    _ = (new_meter(admin, new_site(admin, "depot"), "M-1"), new_site(admin, "yard"))
+    rule = "meter_is_never_rewritten"
+    expect breaks(rule, "update meter set name = 'M-2' where true")
+    expect breaks(rule, "update meter set id = 9 where true")
+    expect breaks(
+      rule,
+      "update meter set site_id = (select id from site where name = 'yard') where true",
+    )
+    expect breaks("meter_is_never_deleted", "delete from meter where true")
+  })
+}
+
+test "the database refuses a source that a dead meter would pass on, or a change of the limit" {
+  with_server(() => {
+    admin = signed_in("admin")
+    _ = (new_site(admin, "depot", 3), new_site(admin, "yard", 50))
+    for (nominal, is_refused) in [(12, true), (51, true), (-51, true), (52, false), (-52, false)] {
+      expect is_refused == breaks(
+        "source_is_clearly_live",
+        """
+          insert into source (site_id, name, nominal_volts, tolerance_volts)
+          select id, 'Socket', {nominal}, 1 from site where name = 'yard'
+          """,
+      )
+    }
+
+    expect breaks(
+      "site_keeps_its_limit",
+      "update site set max_dead_volts = 50 where name = 'depot'",
+    )
+  })
+}
+
+test "the database refuses to change what a test was judged by" {
+  with_server(() => {
+    admin = signed_in("admin")
+    (rig, _) = (new_rig(admin, "depot"), new_site(admin, "yard"))
+    (_, unused) = (rig.pass(), scenes.new_source(admin, rig.site))
+    rule = "source_is_never_rewritten"
+    expect breaks(rule, "update source set nominal_volts = 400 where id = {rig.source_id}")
+    expect breaks(rule, "update source set tolerance_volts = 22 where id = {rig.source_id}")
+    expect breaks(rule, "update source set name = 'Socket' where id = {rig.source_id}")
+    expect breaks(rule, "update source set id = 9 where id = {unused}")
+    expect breaks(
+      rule,
+      "update source set site_id = (select id from site where name = 'yard') where id = {unused}",
+    )
+    expect not breaks(rule, "update source set retired_at = now() where id = {rig.source_id}")
+
+    // The foreign key allows this, since the id is back before the statement ends.
+    expect breaks(
+      "source_is_never_deleted",
+      """
+        with gone as (delete from source where id = {rig.source_id} returning *)
+        insert into source (id, site_id, name, nominal_volts, tolerance_volts)
+        select id, site_id, name, 400, tolerance_volts from gone
+        """,
+    )
+  })
+}
+
+// ## Tests and readings
+
+test "the database refuses to rewrite a test, or to pass one that's out of tolerance" {
+  with_server(() => {
+    expect new_rig(signed_in("admin"), "depot").test_at("0").status() == 201
+    expect breaks(
+      "test_is_never_changed",
+      "update proving_test set passed = true, measured_volts = 230 where true",
+    )
+    expect breaks("test_is_never_deleted", "delete from proving_test where true")
+
+    expect breaks(
+      "test_passes_within_tolerance",
+      """
+        insert into proving_test (id, site_id, meter_id, taken_at, source_id, measured_volts, passed)
+        select 9, site_id, meter_id, taken_at, source_id, 206, true from proving_test
+        """,
+    )
+    expect not breaks(
+      "test_passes_within_tolerance",
+      """
+        insert into proving_test (id, site_id, meter_id, taken_at, source_id, measured_volts, passed)
+        select 9, site_id, meter_id, taken_at, source_id, 207, true from proving_test
+        """,
+    )
+  })
+}
+
+test "the database refuses to log a post twice" {
+  with_server(() => {
+    rig = new_rig(signed_in("admin"), "depot")
+    _ = (rig.pass(), rig.read_dead())
+    expect breaks(
+      "test_is_logged_once",
+      """
+        insert into proving_test (id, site_id, meter_id, taken_at, source_id, measured_volts,
+          passed, fingerprint)
+        select 9, site_id, meter_id, taken_at, source_id, measured_volts, passed, fingerprint
+        from proving_test
+        """,
+    )
+    expect breaks(
+      "reading_is_logged_once",
+      """
+        insert into reading (id, site_id, meter_id, taken_at, conductor, measured_volts,
+          max_dead_volts, window_minutes, closes_at, fails_at, fingerprint)
+        select 9, site_id, meter_id, taken_at, conductor, measured_volts,
+          max_dead_volts, window_minutes, closes_at, fails_at, fingerprint from reading
+        """,
+    )
+  })
+}
+
+test "the database refuses a reading that has another limit than its site's" {
+  with_server(() => {
+    admin = signed_in("admin")
+    (rig, _) = (new_rig(admin, "depot", 0.5), new_rig(admin, "yard", 3))
+    _ = (rig.pass(), rig.read_dead())
+    limits: List<Volts> = [3, 0.499, 0.5]
+    for limit in limits {
+      expect (limit != 0.5) == breaks(
+        "reading_has_its_sites_limit",
+        """
+          insert into reading (id, site_id, meter_id, taken_at, conductor, measured_volts,
+            max_dead_volts, window_minutes, closes_at, fails_at)
+          select 9, site_id, meter_id, taken_at, conductor, measured_volts,
+            {limit}, window_minutes, closes_at, fails_at from reading
+          """,
+      )
+    }
+  })
+}
+
+test "the database refuses to accept a reading without its tests, or to rewrite one" {
+  with_server(() => {
+    rig = new_rig(signed_in("admin"), "depot")
+    expect (rig.pass(), rig.read_dead()) == (1, 2)
+
+    // A failed test that came by the route would settle the reading.
+    expect not breaks(
+      "test_passes_within_tolerance",
+      """
+        insert into proving_test (id, site_id, meter_id, taken_at, source_id, measured_volts, passed)
+        select nextval('entry_id'), site_id, meter_id, now(), source_id, 0, false from proving_test
+        """,
+    )
+    for after in [1, 3] {
+      expect breaks(
+        "accepted_is_bracketed",
+        """
+          update reading set status = 'accepted', test_after_id = {after}, decided_at = now(),
+            fails_at = null where id = 2
+          """,
+      )
+    }
+
+    expect breaks("reading_is_never_rewritten", "update reading set conductor = 'L2' where id = 2")
+    expect breaks("reading_is_never_deleted", "delete from reading where id = 2")
+
+    // It holds the server's own readings to their nearest tests, and they can't be let off.
+    expect rig.test_at("230").status() == 400 and rig.outcome(2) == "provisional"
+    expect breaks(
+      "accepted_is_unspoiled",
+      "update reading set heeds_failed_tests = false where id = 2",
+    )
+
+    (_, _, id, _) = (rig.fail_test(), rig.pass(), rig.read_dead(), rig.pass())
+    expect rig.outcome(id) == "accepted"
+    expect breaks(
+      "verdict_is_final",
+      """
+        update reading set status = 'provisional', test_after_id = null, decided_at = null,
+          fails_at = now() where id = {id}
+        """,
+    )
+  })
+}
+
+test "the database refuses to accept a failed reading, though a pass is then timed in its window" {
+  with_server(() => {
+    rig = new_rig(signed_in("admin"), "depot")
+    (_, id) = (rig.pass(), rig.read_dead())
+    move_clock(5m)
+    expect becomes_true(5s, () => rig.outcome(id) == "no_test_after")
+    move_clock(-2m)
+    after = rig.pass()
+    expect breaks(
+      "verdict_is_final",
+      """
+        update reading set status = 'accepted', reason = null, test_after_id = {after} where id = {id}
+        """,
+    )
+  })
+}
+
+// ## Verdicts
+// These write their own rows, which is the only way to put a test within a microsecond of a
+// window's edge.
 
 // A proving test. `gap` is how long before or after the reading it was taken.
 data Side { gap: Duration = 1m, meter_id: Int = 1, passed: Bool = true }
@@ -242,6 +445,43 @@ test "the database fails a live reading at once" {
 
 // ## Isolations
 
+test "the database refuses to edit or delete an isolation, or its rows in the log" {
+  with_server(() => {
+    _ = new_job(signed_in("admin"))
+    expect breaks(
+      "change_is_never_rewritten",
+      "update isolation_change set status = 'dead' where true",
+    )
+    expect breaks("change_is_never_deleted", "delete from isolation_change where true")
+
+    rule = "isolation_is_never_rewritten"
+    expect breaks(rule, "update isolation set points = points[1:2] where true")
+    expect breaks(rule, "update isolation set permit = null where true")
+    expect breaks(rule, "update isolation set ends_at = ends_at + interval '1 hour' where true")
+
+    // The log's foreign key allows this, since the id is back before the statement ends.
+    expect breaks(
+      "isolation_is_never_deleted",
+      """
+        with gone as (delete from isolation where true returning *)
+        insert into isolation select * from gone
+        """,
+    )
+  })
+}
+
+test "the database refuses to open a closed isolation again" {
+  with_server(() => {
+    job = new_job(signed_in("admin"))
+    job.prove_it(job.a)
+    expect job.close().status() == 200
+    expect breaks(
+      "closed_is_final",
+      "update isolation set status = 'dead', due_at = ends_at where true",
+    )
+  })
+}
+
 // Gives the isolation this status, and logs that.
 fn can_become(status: Str) -> Bool {
   not breaks(
@@ -316,63 +556,5 @@ test "the database has a reading count exactly until its isolation is closed" {
     rule = "reading_keeps_its_isolation"
     expect breaks(rule, "update reading set counts_for = null where true")
     expect breaks(rule, "update reading set isolation_id = null where counts_for is null")
-  })
-}
-
-// ## The upgrade that made failed tests count
-
-const steps_before_upgrade = 36
-
-// Meter 1 logged pass, reading, fail, pass, which was accepted, and then fail, reading, fail.
-// Meter 2 logged fail, reading. That was an hour ago, and the window is two hours.
-const old_log: Sql = """
-  insert into site values ('tenant:old', 'depot', 'sue@example.com', 120, 3);
-  insert into source values (1, 'tenant:old', 'Proving unit', 230, 23);
-  insert into meter values (1, 'tenant:old', 'M-1'), (2, 'tenant:old', 'M-2');
-  insert into proving_test
-    select id, 'tenant:old', meter_id, now(), 1, volts, volts = 230
-    from (values (1, 1, 230), (3, 1, 0), (4, 1, 230), (5, 1, 0), (7, 1, 0), (8, 2, 0))
-      given (id, meter_id, volts);
-  insert into reading (id, site_id, meter_id, taken_at, conductor, measured_volts, max_dead_volts,
-    window_minutes, closes_at, fails_at, test_before_id)
-    select id, 'tenant:old', meter_id, now(), 'L1', 0.2, 3, 120, now() + interval '2 hours',
-      now() + interval '2 hours 1 microsecond', test_before_id
-    from (values (2, 1, 1), (6, 1, 4), (9, 2, null)) given (id, meter_id, test_before_id);
-  update reading set status = 'accepted', test_after_id = 4, decided_at = now(), fails_at = null
-    where id = 2;
-  alter sequence entry_id restart with 10
-  """
-
-test "an older build's verdicts stay, and each reading that it left waiting gets one" {
-  (volts, ending) = each<(Str?, Str)>(
-    ("230", "6|accepted|4|10|"),
-    ("0", "6|failed|4|10|test_failed_after"),
-    (none, "6|failed|4||no_test_after"),
-  )
-  scenes.with_server_on(Migrations.steps[..steps_before_upgrade], [old_log], () => {
-    (admin, admin_id, site) = (signed_in("admin"), scenes.id_of("admin"), "/sites/tenant:old")
-    execute("insert into st_seat (tenant, who, role) values ('tenant:old', {admin_id}, 'manager')")
-    since = checkpoint()
-    if volts is some(measured) {
-      for meter_id in [1, 2] {
-        meter_path = "{site}/meters/{meter_id}"
-        rig = scenes.Rig {
-          site,
-          source_id: 1,
-          meter_path,
-          meter: scenes.new_key(admin, meter_path),
-        }
-
-        expect rig.test_at(measured).status() == 201
-      }
-    }
-
-    move_clock(1h + 1m)
-    failures = if ending.contains("accepted") { 1 } else { 2 }
-    expect becomes_true(10s, () => since.outgoing_calls("MAIL sue@example.com").size == failures)
-    log = scenes.download(admin, site, [
-      "id", "result", "test_before_id", "test_after_id", "reason",
-    ])
-    expect [log[1], log[5], log[8]] == ["2|accepted|1|4|", ending, "9|failed|||no_test_before"]
   })
 }

@@ -2,7 +2,7 @@
 import random
 import tasks
 import server/scenarios { Reply, kill, move_clock, start }
-import ./scenes { Rig, breaks, download, new_rig, signed_in, with_server }
+import ./scenes { Rig, download, new_rig, signed_in, with_server }
 
 with scenarios
 
@@ -111,31 +111,6 @@ test "retries that race under a new key get their test, though its source has be
       .map_index(3, _ => rig.test_at("230", key: "first"))
       .all(again => again.body == first)
     expect download(admin, rig.site, ["id"]) == ["1"]
-  })
-}
-
-test "the database refuses to log a post twice" {
-  with_server(() => {
-    rig = new_rig(signed_in("admin"), "depot")
-    _ = (rig.pass(), rig.read_dead())
-    expect breaks(
-      "test_is_logged_once",
-      """
-        insert into proving_test (id, site_id, meter_id, taken_at, source_id, measured_volts,
-          passed, fingerprint)
-        select 9, site_id, meter_id, taken_at, source_id, measured_volts, passed, fingerprint
-        from proving_test
-        """,
-    )
-    expect breaks(
-      "reading_is_logged_once",
-      """
-        insert into reading (id, site_id, meter_id, taken_at, conductor, measured_volts,
-          max_dead_volts, window_minutes, closes_at, fails_at, fingerprint)
-        select 9, site_id, meter_id, taken_at, conductor, measured_volts,
-          max_dead_volts, window_minutes, closes_at, fails_at, fingerprint from reading
-        """,
-    )
   })
 }
 

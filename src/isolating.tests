@@ -1,8 +1,6 @@
 import tasks
 import server/scenarios { becomes_true, checkpoint, kill, last_as_reply, move_clock, start, wait }
-import ./scenes {
-  Job, breaks, download, feeder, new_job, shortly, signed_in, while_locked, with_server,
-}
+import ./scenes { Job, download, feeder, new_job, shortly, signed_in, while_locked, with_server }
 
 with scenarios
 
@@ -178,10 +176,6 @@ test "a manager closes an isolation once, and a later reading is logged but does
     move_clock(1h)
     wait(2s)
     expect job.status() == "closed" and job.history() == "unproved dead closed"
-    expect breaks(
-      "closed_is_final",
-      "update isolation set status = 'dead', due_at = ends_at where true",
-    )
   })
 }
 

@@ -1,5 +1,5 @@
 import server/scenarios
-import ./scenes { breaks, new_key, new_meter, new_site, signed_in, with_server }
+import ./scenes { new_key, new_meter, new_site, signed_in, with_server }
 
 with scenarios
 
@@ -47,20 +47,5 @@ test "a key takes the manager's password, and a meter of the site in the path" {
     expect admin.post(through_other, scenes.confirmation()).status() == 404
     expect admin.delete(through_other).status() == 404
     expect meter.get("{site}/sources").status() == 200
-  })
-}
-
-test "the database refuses to rename, move or delete a meter" {
-  with_server(() => {
-    admin = signed_in("admin")
-    _ = (new_meter(admin, new_site(admin, "depot"), "M-1"), new_site(admin, "yard"))
-    rule = "meter_is_never_rewritten"
-    expect breaks(rule, "update meter set name = 'M-2' where true")
-    expect breaks(rule, "update meter set id = 9 where true")
-    expect breaks(
-      rule,
-      "update meter set site_id = (select id from site where name = 'yard') where true",
-    )
-    expect breaks("meter_is_never_deleted", "delete from meter where true")
   })
 }

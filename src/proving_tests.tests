@@ -1,6 +1,6 @@
 import server/scenarios { move_clock }
 import server/test_db
-import ./scenes { breaks, new_rig, signed_in, with_server }
+import ./scenes { new_rig, signed_in, with_server }
 
 with scenarios
 
@@ -44,31 +44,5 @@ test "a test needs an idempotency key, and can't bring its own time or tolerance
     for extra in [`,"taken_at":"2027-03-01T08:00:00Z"}`, `,"tolerance_volts":500}`] {
       expect rig.post("proving-tests", body.replace("}", extra)).status() == 400
     }
-  })
-}
-
-test "the database refuses to rewrite a test, or to pass one that's out of tolerance" {
-  with_server(() => {
-    expect new_rig(signed_in("admin"), "depot").test_at("0").status() == 201
-    expect breaks(
-      "test_is_never_changed",
-      "update proving_test set passed = true, measured_volts = 230 where true",
-    )
-    expect breaks("test_is_never_deleted", "delete from proving_test where true")
-
-    expect breaks(
-      "test_passes_within_tolerance",
-      """
-        insert into proving_test (id, site_id, meter_id, taken_at, source_id, measured_volts, passed)
-        select 9, site_id, meter_id, taken_at, source_id, 206, true from proving_test
-        """,
-    )
-    expect not breaks(
-      "test_passes_within_tolerance",
-      """
-        insert into proving_test (id, site_id, meter_id, taken_at, source_id, measured_volts, passed)
-        select 9, site_id, meter_id, taken_at, source_id, 207, true from proving_test
-        """,
-    )
   })
 }

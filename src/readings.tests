@@ -1,7 +1,7 @@
 import tasks
 import server/scenarios { move_clock }
 import server/test_db
-import ./scenes { Rig, breaks, download, feeder, new_job, new_rig, signed_in, with_server }
+import ./scenes { Rig, download, feeder, new_job, new_rig, signed_in, with_server }
 
 with scenarios
 
@@ -70,26 +70,6 @@ test "a reading is held to its own site's limit, in either polarity" {
       _ = rig.pass()
       expect ids.map(id => rig.outcome(id))
         == ["accepted", "accepted", "voltage_present", "voltage_present"]
-    }
-  })
-}
-
-test "the database refuses a reading that has another limit than its site's" {
-  with_server(() => {
-    admin = signed_in("admin")
-    (rig, _) = (new_rig(admin, "depot", 0.5), new_rig(admin, "yard", 3))
-    _ = (rig.pass(), rig.read_dead())
-    limits: List<Volts> = [3, 0.499, 0.5]
-    for limit in limits {
-      expect (limit != 0.5) == breaks(
-        "reading_has_its_sites_limit",
-        """
-          insert into reading (id, site_id, meter_id, taken_at, conductor, measured_volts,
-            max_dead_volts, window_minutes, closes_at, fails_at)
-          select 9, site_id, meter_id, taken_at, conductor, measured_volts,
-            {limit}, window_minutes, closes_at, fails_at from reading
-          """,
-      )
     }
   })
 }
@@ -173,51 +153,6 @@ test "readings that race a test are accepted exactly if they come before it in t
     for id in [ids[0], ids[1], ids[3]] {
       expect rig.outcome(id) == if id < ids[2] { "accepted" } else { "provisional" }
     }
-  })
-}
-
-test "the database refuses to accept a reading without its tests, or to rewrite one" {
-  with_server(() => {
-    rig = new_rig(signed_in("admin"), "depot")
-    expect (rig.pass(), rig.read_dead()) == (1, 2)
-
-    // A failed test that came by the route would settle the reading.
-    expect not breaks(
-      "test_passes_within_tolerance",
-      """
-        insert into proving_test (id, site_id, meter_id, taken_at, source_id, measured_volts, passed)
-        select nextval('entry_id'), site_id, meter_id, now(), source_id, 0, false from proving_test
-        """,
-    )
-    for after in [1, 3] {
-      expect breaks(
-        "accepted_is_bracketed",
-        """
-          update reading set status = 'accepted', test_after_id = {after}, decided_at = now(),
-            fails_at = null where id = 2
-          """,
-      )
-    }
-
-    expect breaks("reading_is_never_rewritten", "update reading set conductor = 'L2' where id = 2")
-    expect breaks("reading_is_never_deleted", "delete from reading where id = 2")
-
-    // It holds the server's own readings to their nearest tests, and they can't be let off.
-    expect rig.test_at("230").status() == 400 and rig.outcome(2) == "provisional"
-    expect breaks(
-      "accepted_is_unspoiled",
-      "update reading set heeds_failed_tests = false where id = 2",
-    )
-
-    (_, _, id, _) = (rig.fail_test(), rig.pass(), rig.read_dead(), rig.pass())
-    expect rig.outcome(id) == "accepted"
-    expect breaks(
-      "verdict_is_final",
-      """
-        update reading set status = 'provisional', test_after_id = null, decided_at = null,
-          fails_at = now() where id = {id}
-        """,
-    )
   })
 }
 

@@ -1,7 +1,7 @@
 import tasks
 import server/scenarios { becomes_true, checkpoint, consistently, kill, move_clock, start, wait }
 import ./scenes {
-  Rig, breaks, new_rig, shortly, signed_in, supervisor_mail, time_at, while_locked, with_server,
+  Rig, new_rig, shortly, signed_in, supervisor_mail, time_at, while_locked, with_server,
 }
 
 with scenarios
@@ -20,14 +20,8 @@ test "without a second test, a reading fails as its window closes, and stays fai
 
     // Nor does it help if the clock goes back into the window.
     move_clock(-2m)
-    after = rig.pass()
+    _ = rig.pass()
     expect rig.outcome(id) == "no_test_after"
-    expect breaks(
-      "verdict_is_final",
-      """
-        update reading set status = 'accepted', reason = null, test_after_id = {after} where id = {id}
-        """,
-    )
   })
 }
 

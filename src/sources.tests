@@ -1,5 +1,5 @@
 import server/scenarios
-import ./scenes { breaks, new_site, signed_in, with_server }
+import ./scenes { new_site, signed_in, with_server }
 
 with scenarios
 
@@ -44,27 +44,6 @@ test "a source is held to its own site's limit" {
   })
 }
 
-test "the database refuses a source that a dead meter would pass on, or a change of the limit" {
-  with_server(() => {
-    admin = signed_in("admin")
-    _ = (new_site(admin, "depot", 3), new_site(admin, "yard", 50))
-    for (nominal, is_refused) in [(12, true), (51, true), (-51, true), (52, false), (-52, false)] {
-      expect is_refused == breaks(
-        "source_is_clearly_live",
-        """
-          insert into source (site_id, name, nominal_volts, tolerance_volts)
-          select id, 'Socket', {nominal}, 1 from site where name = 'yard'
-          """,
-      )
-    }
-
-    expect breaks(
-      "site_keeps_its_limit",
-      "update site set max_dead_volts = 50 where name = 'depot'",
-    )
-  })
-}
-
 test "a retired source stays listed" {
   with_server(() => {
     admin = signed_in("admin")
@@ -74,33 +53,5 @@ test "a retired source stays listed" {
     expect not admin.get("{site}/sources").contains("retired_at")
     expect admin.delete("{site}/sources/{id}").status() == 204
     expect admin.get("{site}/sources").text_at("items.0.retired_at").starts_with("2027-03-01")
-  })
-}
-
-test "the database refuses to change what a test was judged by" {
-  with_server(() => {
-    admin = signed_in("admin")
-    (rig, _) = (scenes.new_rig(admin, "depot"), new_site(admin, "yard"))
-    (_, unused) = (rig.pass(), scenes.new_source(admin, rig.site))
-    rule = "source_is_never_rewritten"
-    expect breaks(rule, "update source set nominal_volts = 400 where id = {rig.source_id}")
-    expect breaks(rule, "update source set tolerance_volts = 22 where id = {rig.source_id}")
-    expect breaks(rule, "update source set name = 'Socket' where id = {rig.source_id}")
-    expect breaks(rule, "update source set id = 9 where id = {unused}")
-    expect breaks(
-      rule,
-      "update source set site_id = (select id from site where name = 'yard') where id = {unused}",
-    )
-    expect not breaks(rule, "update source set retired_at = now() where id = {rig.source_id}")
-
-    // The foreign key allows this, since the id is back before the statement ends.
-    expect breaks(
-      "source_is_never_deleted",
-      """
-        with gone as (delete from source where id = {rig.source_id} returning *)
-        insert into source (id, site_id, name, nominal_volts, tolerance_volts)
-        select id, site_id, name, 400, tolerance_volts from gone
-        """,
-    )
   })
 }
