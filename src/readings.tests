@@ -84,47 +84,6 @@ test "each reading is judged alone, whatever its conductor showed before or afte
   })
 }
 
-test "a first test that's sent again doesn't pass for the second, even with a new key" {
-  with_server(() => {
-    admin = signed_in("admin")
-    var rig = new_rig(admin, "depot")
-    before = rig.test_at("230", key: "first").int_at("id")
-    id = rig.read_dead()
-    expect rig.test_at("230", key: "first").int_at("id") == before
-    rig.replace_key(admin)
-    expect rig.test_at("230", key: "first").int_at("id") == before
-    expect rig.outcome(id) == "provisional"
-  })
-}
-
-test "a first test that's sent again doesn't pass for the second, once its key was revoked" {
-  with_server(() => {
-    admin = signed_in("admin")
-    var rig = new_rig(admin, "depot")
-    before = rig.test_at("230", key: "first").int_at("id")
-    id = rig.read_dead()
-    rig.revoke_and_issue_key(admin)
-    again = rig.test_at("230", key: "first")
-    expect rig.outcome(id) == "provisional"
-    expect again.int_at("id") == before
-  })
-}
-
-test "a first test that's sent again doesn't pass for the second, a day later" {
-  with_server(() => {
-    admin = signed_in("admin")
-    rig = new_rig(admin, "depot")
-    expect admin.patch(rig.site, `{"window_minutes":1440}`).status() == 200
-    expect rig.test_at("230", key: "first").status() == 201
-    move_clock(2h)
-    id = rig.read_dead()
-    move_clock(23h + 30m)
-    again = rig.test_at("230", key: "first")
-    expect rig.outcome(id) == "provisional"
-    expect again.status() == 409
-  })
-}
-
 test "a key can't post or read another site's readings" {
   with_server(() => {
     admin = signed_in("admin")
@@ -199,25 +158,3 @@ test "a reading that names an unknown isolation, or another site's, gets 404 and
     expect test_db.rows("select id from reading").is_empty()
   })
 }
-
-test "a reading is only a retry if it names the same isolation" {
-  with_server(() => {
-    var job = new_job(signed_in("admin"))
-    another = job.manager.post("{job.a.site}/isolations", feeder).int_at("id")
-    first = job.a.read_on(job.id, "L1-E", key: "k").int_at("id")
-    expect job.a.read_on(another, "L1-E", key: "k").status() == 409
-
-    // Revoking the key makes the library forget, so that only the fingerprint can tell.
-    for at, body in [`,"isolation_id":1}`, `,"isolation_id":2}`, "}", `,"isolation_id":null}`] {
-      job.a.revoke_and_issue_key(job.manager)
-      again = job.a.post("readings", `{"conductor":"L1-E","measured_volts":0.2` + body, "k")
-      expect (again.int_at("id") == first) == (at == 0)
-    }
-
-    expect test_db.rows("select id from reading").size == 3
-  })
-}
-
-// An older build's fingerprints were made from these words.
-expect json.decode<NewReading>(`{"conductor":"L1","measured_volts":0.2}`).measurement()
-  == "L1 0.200"

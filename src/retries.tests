@@ -2,9 +2,16 @@
 import random
 import tasks
 import server/scenarios { Reply, kill, move_clock, start }
-import ./scenes { Rig, download, new_rig, signed_in, with_server }
+import server/test_db
+import ./scenes { Rig, download, feeder, new_job, new_rig, signed_in, with_server }
 
 with scenarios
+
+fn is_refused_as(reply: Reply, code: Str) -> Bool {
+  reply.status() == 409 and reply.text_at("code") == code
+}
+
+// ## Whatever comes between a post and its retry
 
 type Meter = amber | blue
 type Measurement = passing_test | failing_test | dead_reading | live_reading
@@ -89,6 +96,22 @@ test "each measurement is logged once, whatever comes before its retries" (seed:
   check_logged_once(shuffled_steps(seed))
 }
 
+test "a used idempotency key is refused for another measurement, until the meter's key is revoked" {
+  with_server(() => {
+    admin = signed_in("admin")
+    var rig = new_rig(admin, "depot")
+    _ = (rig.test_at("230", key: "k1"), rig.read("0.2", key: "k2"))
+    expect is_refused_as(rig.read("0.2", key: "k1"), "key_reused")
+    expect is_refused_as(rig.test_at("230", key: "k2"), "key_reused")
+    expect is_refused_as(Rig { ..rig, source_id: 99 }.test_at("230", key: "k1"), "key_reused")
+    rig.replace_key(admin)
+    expect is_refused_as(rig.test_at("231", key: "k1"), "key_reused")
+    rig.revoke_and_issue_key(admin)
+    expect rig.test_at("231", key: "k1").status() == 201
+    expect download(admin, rig.site, ["id"]).size == 3
+  })
+}
+
 test "an old idempotency key that comes with another measurement isn't taken for a retry" {
   with_server(() => {
     rig = new_rig(signed_in("admin"), "depot")
@@ -114,11 +137,68 @@ test "retries that race under a new key get their test, though its source has be
   })
 }
 
-// ## A retry that's written differently
+test "a reading is only a retry if it names the same isolation" {
+  with_server(() => {
+    var job = new_job(signed_in("admin"))
+    another = job.manager.post("{job.a.site}/isolations", feeder).int_at("id")
+    first = job.a.read_on(job.id, "L1-E", key: "k").int_at("id")
+    expect job.a.read_on(another, "L1-E", key: "k").status() == 409
 
-fn is_refused_as(reply: Reply, code: Str) -> Bool {
-  reply.status() == 409 and reply.text_at("code") == code
+    // Revoking the key makes the library forget, so that only the fingerprint can tell.
+    for at, body in [`,"isolation_id":1}`, `,"isolation_id":2}`, "}", `,"isolation_id":null}`] {
+      job.a.revoke_and_issue_key(job.manager)
+      again = job.a.post("readings", `{"conductor":"L1-E","measured_volts":0.2` + body, "k")
+      expect (again.int_at("id") == first) == (at == 0)
+    }
+
+    expect test_db.rows("select id from reading").size == 3
+  })
 }
+
+// ## A first test that's sent again
+
+test "a first test that's sent again doesn't pass for the second, even with a new key" {
+  with_server(() => {
+    admin = signed_in("admin")
+    var rig = new_rig(admin, "depot")
+    before = rig.test_at("230", key: "first").int_at("id")
+    id = rig.read_dead()
+    expect rig.test_at("230", key: "first").int_at("id") == before
+    rig.replace_key(admin)
+    expect rig.test_at("230", key: "first").int_at("id") == before
+    expect rig.outcome(id) == "provisional"
+  })
+}
+
+test "a first test that's sent again doesn't pass for the second, once its key was revoked" {
+  with_server(() => {
+    admin = signed_in("admin")
+    var rig = new_rig(admin, "depot")
+    before = rig.test_at("230", key: "first").int_at("id")
+    id = rig.read_dead()
+    rig.revoke_and_issue_key(admin)
+    again = rig.test_at("230", key: "first")
+    expect rig.outcome(id) == "provisional"
+    expect again.int_at("id") == before
+  })
+}
+
+test "a first test that's sent again doesn't pass for the second, a day later" {
+  with_server(() => {
+    admin = signed_in("admin")
+    rig = new_rig(admin, "depot")
+    expect admin.patch(rig.site, `{"window_minutes":1440}`).status() == 200
+    expect rig.test_at("230", key: "first").status() == 201
+    move_clock(2h)
+    id = rig.read_dead()
+    move_clock(23h + 30m)
+    again = rig.test_at("230", key: "first")
+    expect rig.outcome(id) == "provisional"
+    expect again.status() == 409
+  })
+}
+
+// ## A retry that's written differently
 
 test "a retry gets the first entry however it's written, and another measurement is refused" {
   with_server(() => {
@@ -147,6 +227,23 @@ test "a retry gets the first entry however it's written, and another measurement
     elsewhere = rig.post("readings", `{"conductor":"L2","measured_volts":0.2}`, "k2")
     expect is_refused_as(elsewhere, "key_reused")
     expect download(admin, rig.site, ["result"]) == ["passed", "provisional"]
+  })
+}
+
+test "a retry with the same bytes gets the first reply, and any other shows the reading as it is" {
+  with_server(() => {
+    admin = signed_in("admin")
+    rig = new_rig(admin, "depot")
+    body = `{"conductor":"L1","measured_volts":0.2}`
+    (_, first, _) = (rig.pass(), rig.post("readings", body, "k2"), rig.pass())
+    same = rig.post("readings", body, "k2")
+    expect (same.status(), same.body) == (201, first.body)
+    expect same.text_at("status") == "provisional"
+
+    reordered = rig.post("readings", `{"measured_volts":0.2,"conductor":"L1"}`, "k2")
+    expect (reordered.status(), reordered.int_at("id")) == (201, first.int_at("id"))
+    expect reordered.text_at("status") == "accepted"
+    expect download(admin, rig.site, ["id"]).size == 3
   })
 }
 
@@ -194,7 +291,7 @@ test "a post under a used key is a retry exactly if it would be logged the same"
     source = `{"name":"Socket","nominal_volts":240,"tolerance_volts":24}`
     expect admin.post("{rig.site}/sources", source).int_at("id") == 2
     for id in 1..=2 {
-      expect admin.post("{rig.site}/isolations", scenes.feeder).int_at("id") == id
+      expect admin.post("{rig.site}/isolations", feeder).int_at("id") == id
     }
 
     var ids = List<Int>()
@@ -228,5 +325,27 @@ test "twins that are written differently and race are logged once" {
     replies = tasks.map_index(4, zeros => rig.test_at("230.0{"0".repeat(zeros)}", key: "twin"))
     expect replies.all(reply => reply.status() == 201 and reply.int_at("id") == 1)
     expect download(admin, rig.site, ["id"]) == ["1"]
+  })
+}
+
+// ## Saved fingerprints
+
+// If these changed, a retry of a post from before the upgrade could be logged again.
+test "each kind of post is saved with the fingerprint that earlier builds gave it" {
+  with_server(() => {
+    job = new_job(signed_in("admin"))
+    _ = job.a.test_at("229.9996", key: "k1")
+    _ = job.a.post("readings", `{"conductor":"L1","measured_volts":0.2}`, "k2")
+    _ = job.a.read_on(job.id, "L1-E", -0.2, "k3")
+    saved = test_db.rows("""
+      select encode(fingerprint, 'hex')
+      from (select id, fingerprint from proving_test union select id, fingerprint from reading) entry
+      order by id
+      """)
+    expect saved.map(cells => cells[0] else "null") == [
+      "bfcc79f1aa644ca18aa99adc4a602521d5f0c745ea0ac16598ac4b5a0c280a82",  // k1\n1 229.999
+      "216c9dcd91e5ec8e80874178903cabe3909505a9431e14aa7990f8325e2af51d",  // k2\nL1 0.200
+      "6dce0bf2cc84dc24cf4bf4c3080381bb378ba0bd717a0395648c4d0f671db783",  // k3\nL1-E -0.200\n1
+    ]
   })
 }
