@@ -75,7 +75,18 @@ test "a new admin can disable the one who left, and a restart doesn't let them b
   })
 }
 
-// The ticket's rule, for admins who are listed in the order that they were added.
+test "a manager keeps their site when the admin who invited them is disabled" {
+  with_server(() => {
+    (ann, a_id) = (new_manager("ann"), scenes.id_of("admin"))
+    log = "{scenes.new_site(ann, "depot")}/log.csv"
+    restart_for("b")
+    b = signed_in("b")
+    expect b.post("/accounts/{a_id}/disable", "").status() == 204
+    expect [ann, signed_in("ann"), b].map(client => client.get(log).status()) == [200, 200, 404]
+  })
+}
+
+// A model of who outranks whom, for admins who are listed in the order that they were added.
 data Admin { name: Text, id: Text, client: scenarios.TestClient, is_disabled: Bool = false }
 
 fn Admin.new(name: Str) -> Admin {

@@ -79,6 +79,21 @@ test "a reading is judged as it was sent, and logged rounded away from zero" {
   })
 }
 
+test "a reading's exponent may have any size, so long as its value is in range" {
+  with_server(() => {
+    rig = new_rig(signed_in("admin"), "depot")
+    _ = rig.pass()
+    for sent in ["-0", "0e999999999999999999999", "1e-999999999999999999999"] {
+      expect rig.read(sent).status() == 201
+    }
+
+    _ = rig.pass()
+    expect is_refused(rig.read("1e999999999999999999999"), "measured_volts")
+    expect logged(rig)[1..]
+      == ["0.000|accepted|", "0.000|accepted|", "0.001|accepted|", "230.000|passed|"]
+  })
+}
+
 test "a test is judged as it was sent, and logged rounded away from its source's voltage" {
   with_server(() => {
     rig = new_rig(signed_in("admin"), "depot")

@@ -158,3 +158,18 @@ test "a reading that names an unknown isolation, or another site's, gets 404 and
     expect test_db.rows("select id from reading").is_empty()
   })
 }
+
+test "a reading that misspells isolation_id gets 400, and changes nothing" {
+  with_server(() => {
+    admin = signed_in("admin")
+    rig = new_rig(admin, "depot")
+    isolation = `{"circuit":"Feeder 4","points":["L1"],"minutes":60}`
+    expect admin.post("{rig.site}/isolations", isolation).int_at("id") == 1
+    log = download(admin, rig.site, scenes.all_columns)
+    reply = rig.post("readings", `{"conductor":"L1","measured_volts":230,"isolation":1}`)
+    expect (reply.status(), reply.text_at("code")) == (400, "unknown_name")
+    expect reply.text_at("field") == "isolation"
+    expect download(admin, rig.site, scenes.all_columns) == log
+    expect admin.get("{rig.site}/isolations/1").text_at("status") == "unproved"
+  })
+}
