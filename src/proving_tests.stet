@@ -5,25 +5,21 @@ import sql { Row }
 import server/db { Tx }
 import server/http { Created }
 import ./access { Meter, MeterKey, Tests }
-import ./entries { Entry, Fingerprint, Sent }
+import ./entries { Entry }
 import ./isolating
 import ./measured { Measured }
+import ./retries { Fingerprint, Post }
 import ./settling
 import ./sources { Source }
 import ./values { Volts }
 import ./verdict
 import ./voltage
-import ./posting
 
 pub fn add_routes(edit router: http.Router<Text>) {
-  posting.add_route(edit router, "POST /sites/:site/proving-tests", post_test, find_first)
+  retries.add_route(edit router, "POST /sites/:site/proving-tests", post_test)
 }
 
 data NewTest is Json { source_id: Int, measured_volts: Measured }
-
-fn NewTest.measurement(self, source: Source) -> Text {
-  "{@source_id} {@measured_volts.as_test(source.nominal_volts)}"
-}
 
 data ProvingTest is Json, Row {
   id: Int,
@@ -34,7 +30,11 @@ data ProvingTest is Json, Row {
   passed: Bool,
 }
 
-fn post_test(key: MeterKey, edit tx: Tx, sent: Sent, new: NewTest) -> Created<ProvingTest> {
+ProvingTest is retries.Logged {
+  fn logged_at(self) -> Moment { @taken_at }
+}
+
+fn post_test(key: MeterKey, edit tx: Tx, post: Post, new: NewTest) -> Created<ProvingTest> {
   claim before add_test(_, _, added, on_source, _) {
     added == new and any find_source(_, _, id) returned some(found) {
       id == new.source_id and found == on_source
@@ -42,24 +42,15 @@ fn post_test(key: MeterKey, edit tx: Tx, sent: Sent, new: NewTest) -> Created<Pr
   }
 
   meter = key.lock_meter(edit tx)
-  source = error.found(find_source(edit tx, meter, new.source_id))
-  fingerprint = sent.fingerprint(new.measurement(source))
-  first = find_logged(edit tx, meter, fingerprint)
+  source = find_source(edit tx, meter, new.source_id) else {
+    post.refuse_reused_key()
+    fail error.not_found()
+  }
+
+  fingerprint =
+    post.test_fingerprint(new.source_id, new.measured_volts.as_test(source.nominal_volts))
+  first = post.find_first<ProvingTest>(edit tx, access.tests_of(meter), fingerprint)
   Created(first else add_test(meter, edit tx, new, source, fingerprint))
-}
-
-fn find_first(key: MeterKey, edit tx: Tx, sent: Sent, new: NewTest) -> Created<ProvingTest>? {
-  meter = key.lock_meter(edit tx)
-  source = try find_source(edit tx, meter, new.source_id)
-  Created(try find_logged(edit tx, meter, sent.fingerprint(new.measurement(source))))
-}
-
-fn find_logged(edit tx: Tx, meter: Meter, fingerprint: Fingerprint) -> ProvingTest? {
-  first = try tx.one<ProvingTest>(
-    "select * from {access.tests_of(meter)} where fingerprint = {fingerprint}"
-  )
-  entries.refuse_late_retry(first.taken_at)
-  first
 }
 
 data TestRow is Row { proving: ProvingTest, fingerprint: Fingerprint }

@@ -8,17 +8,17 @@ import server/row
 import server/row_ids { Id }
 import server/verbs { Verbs }
 import ./access { Meter, MeterKey, Readings, Viewer }
-import ./entries { Fingerprint, Sent }
+import ./entries
 import ./isolating
 import ./measured { Measured }
+import ./retries { Fingerprint, Post }
 import ./settling { Status }
 import ./sites { Site }
 import ./values { Name, Paging, Volts }
 import ./verdict { Reading, Reason, Test }
-import ./posting
 
 pub fn add_routes(edit router: http.Router<Text>) {
-  posting.add_route(edit router, "POST /sites/:site/readings", post_reading, find_first)
+  retries.add_route(edit router, "POST /sites/:site/readings", post_reading)
   router.with(access.for_viewers, group => {
     group.query("GET /sites/:site/readings", list_readings)
     group.query("GET /sites/:site/readings/:id", show_reading)
@@ -26,12 +26,6 @@ pub fn add_routes(edit router: http.Router<Text>) {
 }
 
 data NewReading is Json { conductor: Name, measured_volts: Measured, isolation_id: Int? }
-
-// No name has a line break, so a conductor's can't pass for an isolation.
-fn NewReading.measurement(self) -> Text {
-  words = "{@conductor} {@measured_volts.as_reading()}"
-  if @isolation_id is some(id) { "{words}\n{id}" } else { words }
-}
 
 data ShownReading is Row {
   id: Id<Readings>,
@@ -51,26 +45,18 @@ data ShownReading is Row {
 
 ShownReading is Json { writes_null = true }
 
-fn post_reading(key: MeterKey, edit tx: Tx, sent: Sent, new: NewReading) -> Created<ShownReading> {
+ShownReading is retries.Logged {
+  fn logged_at(self) -> Moment { @taken_at }
+}
+
+fn post_reading(key: MeterKey, edit tx: Tx, post: Post, new: NewReading) -> Created<ShownReading> {
   claim before add_reading(_, _, added, _) { added == new }
 
   meter = key.lock_meter(edit tx)
-  fingerprint = sent.fingerprint(new.measurement())
-  first = find_logged(edit tx, meter, fingerprint)
+  fingerprint =
+    post.reading_fingerprint(new.conductor, new.measured_volts.as_reading(), new.isolation_id)
+  first = post.find_first<ShownReading>(edit tx, access.readings_of(meter), fingerprint)
   Created(first else add_reading(meter, edit tx, new, fingerprint))
-}
-
-fn find_first(key: MeterKey, edit tx: Tx, sent: Sent, new: NewReading) -> Created<ShownReading>? {
-  meter = key.lock_meter(edit tx)
-  Created(try find_logged(edit tx, meter, sent.fingerprint(new.measurement())))
-}
-
-fn find_logged(edit tx: Tx, meter: Meter, fingerprint: Fingerprint) -> ShownReading? {
-  first = try tx.one<ShownReading>(
-    "select * from {access.readings_of(meter)} where fingerprint = {fingerprint}"
-  )
-  entries.refuse_late_retry(first.taken_at)
-  first
 }
 
 // A reading's row begins as provisional.

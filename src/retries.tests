@@ -248,27 +248,31 @@ test "a retry with the same bytes gets the first reply, and any other shows the 
 }
 
 // A measurement as it would be logged, and some voltages that are all logged that way.
-data Logged { route: Str, fields: List<Str>, volts: List<Str> }
+data Spellings { route: Str, fields: List<Str>, volts: List<Str> }
 
 // Each differs from another in just one respect. Source 1 is of 230 V, and source 2 of 240 V.
-const measurements: List<Logged> = [
-  Logged {
+const measurements: List<Spellings> = [
+  Spellings {
     route: "proving-tests",
     fields: [`"source_id":1`],
     volts: ["235", "2.35e2", "234.9991"],
   },
-  Logged { route: "proving-tests", fields: [`"source_id":1`], volts: ["235.001", "235.0009"] },
-  Logged { route: "proving-tests", fields: [`"source_id":2`], volts: ["235", "235.0", "235.0009"] },
-  Logged { route: "readings", fields: [`"conductor":"L1"`], volts: ["0.2", "2E-1", "0.1991"] },
-  Logged { route: "readings", fields: [`"conductor":"L1"`], volts: ["0.201", "0.20001"] },
-  Logged { route: "readings", fields: [`"conductor":"L1"`], volts: ["-0.2", `"-0.1991"`] },
-  Logged { route: "readings", fields: [`"conductor":"L1"`], volts: ["0", "-0.0", "0e9"] },
-  Logged { route: "readings", fields: [`"conductor":"L2"`], volts: ["0", "0.000"] },
-  Logged { route: "readings", fields: [`"conductor":"L2"`, `"isolation_id":1`], volts: ["0"] },
-  Logged { route: "readings", fields: [`"conductor":"L2"`, `"isolation_id":2`], volts: ["0"] },
+  Spellings { route: "proving-tests", fields: [`"source_id":1`], volts: ["235.001", "235.0009"] },
+  Spellings {
+    route: "proving-tests",
+    fields: [`"source_id":2`],
+    volts: ["235", "235.0", "235.0009"],
+  },
+  Spellings { route: "readings", fields: [`"conductor":"L1"`], volts: ["0.2", "2E-1", "0.1991"] },
+  Spellings { route: "readings", fields: [`"conductor":"L1"`], volts: ["0.201", "0.20001"] },
+  Spellings { route: "readings", fields: [`"conductor":"L1"`], volts: ["-0.2", `"-0.1991"`] },
+  Spellings { route: "readings", fields: [`"conductor":"L1"`], volts: ["0", "-0.0", "0e9"] },
+  Spellings { route: "readings", fields: [`"conductor":"L2"`], volts: ["0", "0.000"] },
+  Spellings { route: "readings", fields: [`"conductor":"L2"`, `"isolation_id":1`], volts: ["0"] },
+  Spellings { route: "readings", fields: [`"conductor":"L2"`, `"isolation_id":2`], volts: ["0"] },
 ]
 
-fn Logged.any_body(self, edit rng: random.Rng) -> Text {
+fn Spellings.any_body(self, edit rng: random.Rng) -> Text {
   var fields: List<Text> = ["\"measured_volts\":{@volts[rng.below(@volts.size)]}"]
   for field in @fields {
     fields.push(field.replace("L", ["L", `\u004c`][rng.below(2)]))
