@@ -155,7 +155,7 @@ data Seat is Row { role: Text }
 
 // Downloads the log, and runs `meanwhile` between its first two batches.
 fn download_around(rig: Rig, meanwhile: fn()) -> Text {
-  download_pausing(rig, Period { from: none, to: none }, batch_size, meanwhile)
+  download_pausing(rig, Period { from: none, to: none }, batches.batch_size, meanwhile)
 }
 
 // Runs `meanwhile` once the file has this many rows. With 0, that's before the first batch is read.
