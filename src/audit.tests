@@ -1,3 +1,4 @@
+import sql
 import server/scenarios { becomes_true, move_clock, wait }
 import server/tables { Admits }
 import server/test_db
@@ -151,7 +152,7 @@ test "a log has each entry once, wherever gaps in its ids fall" {
 
 const naming: List<Str> = ["id", "result", "test_before_id", "test_after_id"]
 
-data Seat is Row { role: Text }
+data Seat is sql.Row { role: Text }
 
 // Downloads the log, and runs `meanwhile` between its first two batches.
 fn download_around(rig: Rig, meanwhile: fn()) -> Text {

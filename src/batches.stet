@@ -3,6 +3,7 @@
 // A log only grows, so it's never all in memory. Each batch is a query of its own, so that a slow
 // client holds no connection to the database.
 import error
+import sql { Row }
 import tasks
 import server/db
 import server/owned { Tenant }
@@ -11,30 +12,33 @@ import ./log_line { Line }
 
 pub const batch_size = 500
 
+// A row about an isolation has no meter.
+pub data Fetched is Row { line: Line, meter_id: Int? }
+
 // Visits each entry whose id is above `after_id`, up to and including `end_id`.
 pub fn each_entry(
   site: Tenant,
   site_name: Str,
   after_id: Int,
   end_id: Int,
-  visit: fn(Line) fails error.Error,
+  visit: fn(Fetched) fails error.Error,
 ) {
   var last_id = after_id, reach = 2 * batch_size
   while last_id < end_id {
     limit_id = min(last_id + reach, end_id)
     batch = tasks.limit_waits(30s, () => fetch(site, last_id, limit_id, site_name))
-    for line in batch { visit(line) }
+    for entry in batch { visit(entry) }
 
     // A batch only looks twice as far as the last one went. Otherwise, if the site has none of some
     // kind of entry for a long time, each batch could search all of the other sites' for its next.
-    reached_id = batch.get(batch_size - 1)?.id else limit_id
+    reached_id = batch.get(batch_size - 1)?.line.id else limit_id
     reach = 2 * (reached_id - last_id)
     last_id = reached_id
   }
 }
 
-fn fetch(site: Tenant, last_id: Int, end_id: Int, site_name: Str) -> List<Line> {
-  db.all<Line>("""
+fn fetch(site: Tenant, last_id: Int, end_id: Int, site_name: Str) -> List<Fetched> {
+  db.all<Fetched>("""
     select entry.*, meter.name as meter, {site_name}::text as site, circuit, permit,
       case when kind = 'isolation' then array_to_string(points, chr(10)) end as points
     from (

@@ -1,40 +1,79 @@
-// Which entries a period's file has. A period can begin or end in the middle of a job, so the file
-// also has the entries from other times that its own rest on.
+// Which entries a downloaded file has. `Excerpt.shown` gives every reason to leave one out.
+//
+// A period can begin or end in the middle of a job, so its file also has the entries from other
+// times that its own rest on. The whole log is the period that's open at both ends.
 import sql { Row }
 import server/db { Tx }
 import server/owned { Tenant }
+import server/row
 import ./access
-import ./period { Period }
+import ./batches { Fetched }
+import ./bounds { Bounds }
+import ./log_line { Line }
+import ./period { Period, taken_in }
 
-// An excerpt is found at one moment. Each meter's entries are committed in order, so one that was
-// then still being saved comes after all of its meter's that were found.
+// What's found at one moment, before the first batch is read.
 pub data Excerpt {
+  site_name: Text,
   period: Period,
   evidence: Set<Int>,  // the ids of its entries from other times
-  first_id: Int,
-  last_ids: Map<Text?, Int>,  // by the meter's name, or none for the rows about isolations
+  bounds: Bounds,
 }
 
-pub fn Excerpt.covers(self, id: Int, taken_at: Moment) -> Bool {
-  @period.has(taken_at) or @evidence.has(id)
+// Returns the entry's row as the file has it, or none if it's left out.
+pub fn Excerpt.shown(self, entry: Fetched) -> Line? {
+  spec fetched = entry.line
+  spec last = @bounds.last_id_for(entry)
+
+  // A file has exactly its period's entries and their evidence, if they were saved in time.
+  claim (result is not none)
+    == (fetched.id <= last
+      and (period.is_in(@period, fetched.taken_at) or @evidence.has(fetched.id)))
+
+  // A row reads as it was fetched, unless it names a second test that wasn't saved in time. Then it
+  // names none.
+  claim if result is some(shown) {
+    if fetched.test_after_id is some(id) and id > last {
+      shown.test_after_id is none and shown.result == "provisional"
+    } else {
+      shown == fetched
+    }
+  }
+
+  (line, last_id) = (entry.line, @bounds.last_id_for(entry))
+  if line.id > last_id { return none }
+  if not @period.has(line.taken_at) and not @evidence.has(line.id) { return none }
+  line.as_of(last_id)
 }
-
-// Returns the id of the last entry that was found for this meter, or 0 if none was.
-pub fn Excerpt.end_for(self, meter: Text?) -> Int { @last_ids.get(meter) else 0 }
-
-pub fn Excerpt.end_id(self) -> Int { @last_ids.values().max() else 0 }
 
 // Call this in a snapshot.
 pub fn find(edit tx: Tx, site: Tenant, period: Period) -> Excerpt {
+  SiteNow { name, latest_id } = find_site_now(edit tx, site)
+  if period.is_all_time() {
+    whole_log = bounds.of_whole_log(edit tx, site, latest_id)
+    return Excerpt { site_name: name, period, evidence: Set(), bounds: whole_log }
+  }
+
   reading_ids = find_proving_readings(edit tx, site, period)
   evidence = reading_ids + find_named_tests(edit tx, site, period, reading_ids)
-  spans = find_spans(edit tx, site, period, evidence)
   Excerpt {
+    site_name: name,
     period,
     evidence: Set.of(evidence),
-    first_id: spans.map(span => span.first_id).min() else 1,
-    last_ids: Map.of(spans, span => (span.meter, span.last_id)),
+    bounds: bounds.of_period(edit tx, site, period, evidence),
   }
+}
+
+// `latest_id` is the site's latest entry's, or 0 if it has none.
+data SiteNow is Row { name: Text, latest_id: Int }
+
+fn find_site_now(edit tx: Tx, site: Tenant) -> SiteNow {
+  row.required(tx.one<SiteNow>("""
+    select name, greatest(0, (select max(id) from {access.tests_at(site)}),
+      (select max(id) from {access.readings_at(site)}),
+      (select max(id) from {access.changes_at(site)})) as latest_id
+    from {access.site_of(site)}
+    """))
 }
 
 // Returns the readings from other times that the period's `dead` rows rest on. Each was its point's
@@ -65,34 +104,4 @@ fn find_named_tests(edit tx: Tx, site: Tenant, period: Period, reading_ids: [Int
       select unnest(array[test_before_id, test_after_id]) from {access.readings_at(site)}
       where ({taken_in(period)} or id = any({reading_ids})))
     """)
-}
-
-data Span is Row { meter: Text?, first_id: Int, last_id: Int }
-
-// The order of ids isn't always that of times, so a span may have other entries within it.
-fn find_spans(edit tx: Tx, site: Tenant, period: Period, evidence: [Int]) -> List<Span> {
-  tx.all<Span>("""
-    select meter.name as meter, first_id, last_id
-    from (
-      select meter_id, min(id) as first_id, max(id) as last_id
-      from (
-        select id, meter_id from {access.tests_at(site)}
-        where ({taken_in(period)} or id = any({evidence}))
-        union all
-        select id, meter_id from {access.readings_at(site)}
-        where ({taken_in(period)} or id = any({evidence}))
-        union all
-        select id, null from {access.changes_at(site)} where {taken_in(period)}
-      ) entry
-      group by meter_id
-    ) span
-    left join {access.meters_at(site)} on meter.id = span.meter_id
-    """)
-}
-
-fn taken_in(period: Period) -> sql.Fragment<Period> {
-  """
-    taken_at >= coalesce({period.from}::timestamptz, '-infinity')
-      and taken_at < coalesce({period.to}::timestamptz, 'infinity')
-    """
 }

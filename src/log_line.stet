@@ -32,8 +32,8 @@ pub data Line is Row, csv.Csv {
   points: Text?,
 }
 
-// Returns the line for a file that ends at this entry. A reading that a later test has accepted or
-// spoiled is shown as it was before that test.
+// Returns the line for a file whose last entry from this meter is `end_id`. A reading that a later
+// test has accepted or spoiled is shown as it was before that test.
 pub fn Line.as_of(take self, end_id: Int) -> Line {
   // No reading names a second test that's past the end of the file, and no other line changes.
   claim if result.test_after_id is some(id) { id <= end_id }

@@ -1,5 +1,6 @@
 // The stretch of time that a download asks for.
 import error
+import sql
 import time
 import server/http
 
@@ -12,6 +13,14 @@ pub fn Period.has(self, taken_at: Moment) -> Bool {
   if @from is some(from) and taken_at < from { return false }
   if @to is some(to) and taken_at >= to { return false }
   true
+}
+
+// The same test, of a row's `taken_at`.
+pub fn taken_in(period: Period) -> sql.Fragment<Period> {
+  """
+    taken_at >= coalesce({period.from}::timestamptz, '-infinity')
+      and taken_at < coalesce({period.to}::timestamptz, 'infinity')
+    """
 }
 
 // An empty value is refused, or a script's unset variable would fetch the whole log.
