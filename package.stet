@@ -7,7 +7,8 @@ limits src/main.stet
 
   // One file says which rows a statement can reach. Plain SQL can reach any (stet doc POSTGRES).
   only src/access may use server/tables
-  only src/settling, src/alerts may use src/access.readings_to_settle
+  only src/settling may use src/access.readings_to_settle
+  only src/alerts may use src/access.readings_to_mark_told
   only src/isolating may use src/access.isolations_to_change, src/access.changes_to_log
   nobody may use db.unchecked
 

@@ -241,6 +241,9 @@ pub fn readings_of(meter: Meter) -> sql.Writable<Readings> {
 
 pub fn readings_to_settle(site: Tenant) -> sql.Writable<Readings> { writable<Readings>(site) }
 
+// For recording that a failed reading's mail has been sent.
+pub fn readings_to_mark_told(site: Tenant) -> sql.Writable<Readings> { writable<Readings>(site) }
+
 pub fn reading_deadlines() -> jobs_sql.Times<Readings, auth.TenantMarker> {
   jobs_sql.times(Readings.whole(), "fails_at", key: "id")
 }

@@ -7,7 +7,7 @@ import json { Json }
 import smtp
 import server/account
 import server/db { Tx }
-import server/http { Anyone, Created, NoLimit, Request, Response, SignedIn, Staff }
+import server/http { Anyone, NoLimit, Request, Response, SignedIn, Staff }
 import server/members
 import server/password_reset
 import server/row

@@ -57,18 +57,18 @@ fn Isolation.details(self) -> Text { "Circuit: {@circuit}\nPermit: {@permit else
 // ## A failed reading
 
 // Each job is the id of a reading.
-data Alerts {}
-Alerts is jobs_sql.Queue<Tenant> { name = "alerts" }
+data FailedReadings {}
+FailedReadings is jobs_sql.Queue<Tenant> { name = "alerts" }
 
 // Call this in the transaction that fails the reading, so that neither is saved without the other.
-pub fn queue(edit tx: Tx, site: Tenant, reading_id: Int) {
-  Alerts {}.add(edit tx, site, "{reading_id}")
+pub fn queue_failed_reading(edit tx: Tx, site: Tenant, reading_id: Int) {
+  FailedReadings {}.add(edit tx, site, "{reading_id}")
 }
 
-pub fn send_queued(sender: smtp.Address) {
-  Alerts {}.run(
+pub fn send_failed_readings(sender: smtp.Address) {
+  FailedReadings {}.run(
     :one_peer,
-    (site: Tenant, job: jobs.Job<Text>) => send(sender, site, job),
+    (site: Tenant, job: jobs.Job<Text>) => send_failed_reading(sender, site, job),
     mark_told,
     until_sent,
   )
@@ -92,7 +92,7 @@ data Failure is Row {
 }
 
 // Returns the address that the mail went to.
-fn send(sender: smtp.Address, site: Tenant, job: jobs.Job<Text>) -> Text {
+fn send_failed_reading(sender: smtp.Address, site: Tenant, job: jobs.Job<Text>) -> Text {
   failure = row.required(db.one<Failure>("""
     select reading.*, site.name as site, site.supervisor_email, meter.name as meter
     from {access.readings_at(site)}
@@ -162,7 +162,7 @@ fn describe_failed_test(site: Tenant, id: Int?, side: Str) -> Text {
 
 fn mark_told(site: Tenant, edit tx: Tx, reading_id: Text, address: Text) {
   tx.must_change("""
-    update {access.readings_to_settle(site)} set told_at = now(), told_email = {address}
+    update {access.readings_to_mark_told(site)} set told_at = now(), told_email = {address}
     where id = {reading_id}::int8
     """)
 }
@@ -192,8 +192,7 @@ pub fn send_lapses(sender: smtp.Address) {
 }
 
 fn Lapse.alert(self, site: Tenant) -> Alert {
-  Site { name, supervisor_email, .. } =
-    row.required(db.one<Site>("select * from {access.site_of(site)}"))
+  Site { name, supervisor_email, .. } = sites.find_without_tx(site)
   isolation = find_isolation(site, @isolation_id)
   text = """
     An isolation ran out of time while it was unproved. Treat the circuit as live.

@@ -10,6 +10,7 @@ import server/db { Tx }
 import server/owned { Tenant }
 import ./access
 import ./batches { Fetched }
+import ./entries
 import ./period { Period, taken_in }
 
 pub type Bounds {
@@ -70,7 +71,7 @@ fn end_isolations(edit tx: Tx, site: Tenant, end_id: Int) -> LastIds {
   found = tx.all<LastChange>("""
     select isolation.id as isolation_id, (
       select isolation_change.id from {access.changes_at(site)}
-      where isolation_id = isolation.id order by -isolation_change.id limit 1) as id
+      where isolation_id = isolation.id order by {entries.newest_first} limit 1) as id
     from {access.isolations_at(site)} where status in ('unproved', 'dead', 'live')
     """)
   listed = Map.of(found, last => {

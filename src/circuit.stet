@@ -68,7 +68,7 @@ pub proof fn dead_is_safe_to_touch(evidence: Evidence, ends_at: Moment, now: Mom
   claim not any point in evidence.points { point.status is none | some(:provisional | :failed) }
 }
 
-// ## The ticket's words, which share no code with the rule
+// ## The statuses as README.md words them, which share no code with `judge`
 
 // Whether an isolation that isn't closed has this status.
 pub spec fn is_true(status: Status, evidence: Evidence) -> Bool {

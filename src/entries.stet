@@ -16,3 +16,8 @@ pub fn next(edit tx: Tx) -> Entry {
 
 // The time that an entry would have.
 pub fn now(edit tx: Tx) -> Moment { row.required(tx.one<Moment>("select clock_timestamp()")) }
+
+// Write `order by {entries.newest_first} limit 1` for the latest entry of a meter, a point or an
+// isolation. Their indexes are on `-id`, which no other index has. With `id desc`, Postgres may
+// choose to go back through all of the site's entries instead.
+pub const newest_first: Sql = "-id"

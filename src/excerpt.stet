@@ -9,6 +9,7 @@ import server/row
 import ./access
 import ./batches { Fetched }
 import ./bounds { Bounds }
+import ./entries
 import ./log_line { Line }
 import ./period { Period, taken_in }
 
@@ -77,7 +78,8 @@ fn find_site_now(edit tx: Tx, site: Tenant) -> SiteNow {
 }
 
 // Returns the readings from other times that the period's `dead` rows rest on. Each was its point's
-// latest as that row was logged.
+// latest as that row was logged. The ids are compared negated, to suit the index that
+// `entries.newest_first` uses.
 fn find_proving_readings(edit tx: Tx, site: Tenant, period: Period) -> List<Int> {
   tx.all<Int>("""
     select distinct latest.id
@@ -90,7 +92,7 @@ fn find_proving_readings(edit tx: Tx, site: Tenant, period: Period) -> List<Int>
     cross join lateral (
       select reading.id, reading.taken_at from {access.readings_at(site)}
       where counts_for = dead.isolation_id and conductor = point.name and -reading.id > -dead.id
-      order by -reading.id limit 1
+      order by {entries.newest_first} limit 1
     ) latest
     where not ({taken_in(period)})
     """)

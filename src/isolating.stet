@@ -180,7 +180,7 @@ pub fn find_points(edit tx: Tx, site: Tenant, id: Int) -> List<Point> {
     cross join unnest(isolation.points) with ordinality point (name, place)
     left join lateral (
       select reading.id, reading.status from {access.readings_at(site)}
-      where counts_for = {id} and conductor = point.name order by -reading.id limit 1
+      where counts_for = {id} and conductor = point.name order by {entries.newest_first} limit 1
     ) latest on true
     where isolation.id = {id} order by point.place
     """)

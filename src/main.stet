@@ -103,7 +103,7 @@ fn add_jobs(edit router: http.Router<Text>, sender: smtp.Address) {
   router.background(() => accounts.mail_codes(sender))
   router.background(settling.close_windows)
   router.background(isolating.close_on_time)
-  router.background(() => alerts.send_queued(sender))
+  router.background(() => alerts.send_failed_readings(sender))
   router.background(() => alerts.send_lapses(sender))
 }
 

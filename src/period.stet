@@ -63,7 +63,7 @@ fn parse_time(text: Str) -> Moment? {
   time.parse(text)
 }
 
-// ## The ticket's words, which share no code with the rule
+// ## The rule as README.md words it, which shares no code with `has`
 
 pub spec fn is_in(period: Period, taken_at: Moment) -> Bool {
   (if period.from is some(from) { from.micros() <= taken_at.micros() } else { true })

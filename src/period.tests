@@ -42,7 +42,7 @@ test "each time that the log can write is read back" (seconds: u32, micros: u32)
   expect parse_time(time.format(moment)) == moment
 }
 
-// ## The ticket's cases
+// ## Periods of a day with three jobs
 
 // `t1` is between the first two jobs, and `t2` between the last two.
 data Day { manager: TestClient, b: Rig, t1: Moment, t2: Moment }

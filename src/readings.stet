@@ -130,8 +130,9 @@ fn add_reading(
     any isolating.take_turn(_, _, _) returned taken { isolating.end_turn(turn: taken) returned _ }
   }
 
-  named = find_isolations(edit tx, meter, new.isolation_id)
-  site = row.required(tx.one<Site>("select * from {access.site_of(meter.site)}"))
+  if new.isolation_id is some(id) { check_isolation_exists(edit tx, meter, id) }
+  site = sites.find(edit tx, meter.site)
+  named: List<Int> = if new.isolation_id is some(id) { [id] } else { [] }
   turn = isolating.take_turn(edit tx, meter.site, named)
   (entry, counts_for) = (turn.entry, turn.open.first()?.id)
   reading = Reading {
@@ -162,11 +163,9 @@ fn add_reading(
   row.required(tx.find<ShownReading>(access.readings_of(meter), reading.id))
 }
 
-// Returns the id of the isolation that a reading names, if it names one.
-fn find_isolations(edit tx: Tx, meter: Meter, named: Int?) -> List<Int> {
-  id = named else return []
+// Fails with 404 unless the site has this isolation.
+fn check_isolation_exists(edit tx: Tx, meter: Meter, id: Int) {
   _ = error.found(tx.one<Int>("select id from {access.isolations_at(meter.site)} where id = {id}"))
-  [id]
 }
 
 // The meter's latest test goes by the log's order, which holds even if the clock was set back. If
@@ -180,7 +179,7 @@ fn find_test_before(edit tx: Tx, meter: Meter, reading: Reading) -> Test? {
 
   latest = try tx.one<Test>("""
     select * from {access.tests_of(meter)} where not passed or taken_at <= {reading.taken_at}
-    order by -id limit 1
+    order by {entries.newest_first} limit 1
     """)
   if reading.follows(latest) { latest } else { none }
 }

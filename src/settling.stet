@@ -81,10 +81,12 @@ pub fn settle(edit tx: Tx, site: Tenant, pending: Pending, after: Test?, now: Mo
   claim if succeeds and judged is not :provisional { save called }
 
   // A reading is never marked failed without a mail to the supervisor being queued.
-  claim if succeeds and judged is :failed(_) { alerts.queue(reading_id: reading.id) returned _ }
+  claim if succeeds and judged is :failed(_) {
+    alerts.queue_failed_reading(reading_id: reading.id) returned _
+  }
 
   // Nor is the supervisor alarmed about any other.
-  claim before alerts.queue(_, to, id) {
+  claim before alerts.queue_failed_reading(_, to, id) {
     to.id == site.id and id == reading.id and judged is :failed(_)
   }
 
@@ -93,7 +95,7 @@ pub fn settle(edit tx: Tx, site: Tenant, pending: Pending, after: Test?, now: Mo
     :provisional => return
     :accepted(test_after_id) => Decision { id, status: :accepted, test_after_id, decided_at: now }
     :failed(reason) => {
-      alerts.queue(edit tx, site, id)
+      alerts.queue_failed_reading(edit tx, site, id)
       test_after_id = if reason == :test_failed_after { after?.id } else { none }
       Decision { id, status: :failed, reason, test_after_id, decided_at: now }
     }

@@ -4,6 +4,7 @@ import smtp
 import sql { Row }
 import server/db { Page, Tx }
 import server/http { Created, SignedIn }
+import server/owned { Tenant }
 import server/row
 import server/row_ids { Id }
 import server/verbs { Verbs }
@@ -30,6 +31,11 @@ pub data Site is Json, Row {
   max_dead_volts: Volts,
 }
 
+pub fn find(edit tx: Tx, site: Tenant) -> Site { row.required(tx.one<Site>(query(site))) }
+pub fn find_without_tx(site: Tenant) -> Site { row.required(db.one<Site>(query(site))) }
+
+fn query(site: Tenant) -> sql.Statement<Site> { "select * from {access.site_of(site)}" }
+
 data NewSite is Json {
   name: Name,
   supervisor_email: Email,
@@ -50,9 +56,7 @@ fn list_sites(caller: SignedIn<Text>, paging: Paging) -> Page<Site> {
   db.page<Site>(access.sites_of(caller), "name, id", paging.page())
 }
 
-pub fn show_site(manager: Manager, edit tx: Tx) -> Site {
-  row.required(tx.one<Site>("select * from {access.site_row(manager)}"))
-}
+fn show_site(manager: Manager, edit tx: Tx) -> Site { find(edit tx, manager.site) }
 
 // `max_dead_volts` isn't here, since each of the site's sources was checked against it.
 data Settings is Json, Row { name: Name, supervisor_email: Email, window_minutes: WindowMinutes }

@@ -31,7 +31,7 @@ type Tolerance = Volts where it >= 0
 data NewSource is Json { name: Name, nominal_volts: Volts, tolerance_volts: Tolerance }
 
 fn add_source(manager: Manager, edit tx: Tx, new: NewSource) -> Created<Source> {
-  max_dead = sites.show_site(manager, edit tx).max_dead_volts
+  max_dead = sites.find(edit tx, manager.site).max_dead_volts
   error.check(
     voltage.is_clearly_live(new.nominal_volts, new.tolerance_volts, max_dead),
     "A meter that showed this source as dead would be within its tolerance.",
