@@ -11,7 +11,8 @@ from pathlib import Path
 
 sys.dont_write_bytecode = True
 sys.path.insert(0, str(Path(__file__).resolve().parents[1] / "test"))
-from large_logs import download, load, serving
+from harness import log_in, serving
+from large_logs import download, load
 
 YEAR = "?from=2024-01-01T00:00:00Z&to=2025-01-01T00:00:00Z"
 ENTRIES = {
@@ -24,10 +25,11 @@ ENTRIES = {
 programs, digests, seconds = sys.argv[1:], {}, {}
 load(programs[0], 708_000, has_isolation="n % 2 = 0 or n >= 354000")
 for program in programs:
-    with serving(program) as (url, token):
+    with serving(program):
+        token = log_in("admin")["token"]
         for (site, query), expected in ENTRIES.items():
             began = time.monotonic()
-            entries, digest = download(f"{url}/sites/tenant:{site}/log.csv{query}", token)
+            entries, digest = download(token, site, query)
             seconds[site, query] = time.monotonic() - began
             print(f"{program}: {entries:,} of {site}'s in {seconds[site, query]:.1f} s", flush=True)
             assert (entries, digest) == (expected, digests.setdefault((site, query), digest))

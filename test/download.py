@@ -3,10 +3,10 @@
 # without, and for however long. This counts rows, so it doesn't depend on the machine's speed.
 import os
 import sys
-import time
 
 sys.dont_write_bytecode = True
-from large_logs import download, load, psql, serving
+from harness import log_in, serving, wait_until
+from large_logs import download, load, psql
 
 PROGRAM = os.environ["PROGRAM"]
 MAX_ROWS_PER_ENTRY = 6
@@ -18,10 +18,7 @@ def rows_read():
         select count(*) from pg_stat_activity
         where datname = current_database() and backend_type = 'client backend' and pid <> pg_backend_pid()
     """
-    deadline = time.monotonic() + 60
-    while psql(others) != "0":
-        assert time.monotonic() < deadline, "the server's connections didn't end"
-        time.sleep(0.05)
+    wait_until(lambda: psql(others) == "0")
     return int(psql("select sum(seq_tup_read + idx_tup_fetch) from pg_stat_user_tables"))
 
 
@@ -36,8 +33,8 @@ load(
 
 for site, expected in [("south", 144_000), ("north", 174_000)]:
     before = rows_read()
-    with serving(PROGRAM) as (url, token):
-        entries, _ = download(f"{url}/sites/tenant:{site}/log.csv", token)
+    with serving(PROGRAM):
+        entries, _ = download(log_in("admin")["token"], site)
     assert entries == expected, (site, entries)
     cost = (rows_read() - before) / entries
     print(f"{site}: {cost:.1f} rows for each entry")

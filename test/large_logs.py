@@ -1,13 +1,9 @@
 # What the tests of a download's speed share. They need psql, and an empty database in DATABASE_URL.
 import hashlib
-import json
 import os
-import socket
 import subprocess
-from contextlib import contextmanager
-from urllib.request import Request, urlopen
 
-LOGIN = {"email": "admin@example.com", "password": "a long password for tests"}
+from harness import request, serving
 
 # The sites take turns at their jobs. Each is a pass, three readings and a pass, and with an
 # isolation it has three more rows. The triggers would refuse a row that's added in its final state.
@@ -52,34 +48,11 @@ LOG = """
 """
 
 
-@contextmanager
-def serving(program):
-    """Yields the server's address and the admin's token."""
-    with socket.socket() as probe:
-        probe.bind(("127.0.0.1", 0))
-        port = probe.getsockname()[1]
-    settings = {
-        "PORT": str(port),
-        "ADMIN_EMAIL": LOGIN["email"],
-        "ADMIN_PASSWORD": LOGIN["password"],
-        "SMTP": "log",
-        "MAIL_FROM": "log@example.com",
-    }
-    server = subprocess.Popen([program], env={**os.environ, **settings}, stdout=subprocess.PIPE)
-    try:
-        assert server.stdout.readline().startswith(b"ready")
-        url = f"http://127.0.0.1:{port}"
-        login = Request(f"{url}/login", json.dumps(LOGIN).encode(), {"Content-Type": "application/json"})
-        yield url, json.load(urlopen(login))["token"]
-    finally:
-        server.kill()
-        server.wait()
-
-
-def download(url, token):
+def download(token, site, query=""):
     """Returns a file's number of entries and its hash."""
     lines, digest = 0, hashlib.sha256()
-    with urlopen(Request(url, headers={"Authorization": f"Bearer {token}"}), timeout=60) as file:
+    with request(token, "GET", f"/sites/tenant:{site}/log.csv{query}") as file:
+        assert file.status == 200, file.status
         while chunk := file.read(1 << 20):
             lines += chunk.count(b"\r")
             digest.update(chunk)
