@@ -41,6 +41,11 @@ fn post_test(key: MeterKey, edit tx: Tx, post: Post, new: NewTest) -> Created<Pr
     }
   }
 
+  // Nothing is logged for a retry, or under a key that the library refused.
+  claim before add_test(_, _, _, _, saved) {
+    any Post.find_first<ProvingTest, Tests>(_, _, _, sought) returned none { sought == saved }
+  }
+
   meter = key.lock_meter(edit tx)
   source = find_source(edit tx, meter, new.source_id) else {
     post.refuse_reused_key()
@@ -49,7 +54,7 @@ fn post_test(key: MeterKey, edit tx: Tx, post: Post, new: NewTest) -> Created<Pr
 
   fingerprint =
     post.test_fingerprint(new.source_id, new.measured_volts.as_test(source.nominal_volts))
-  first = post.find_first<ProvingTest>(edit tx, access.tests_of(meter), fingerprint)
+  first = post.find_first<ProvingTest, Tests>(edit tx, access.tests_of(meter), fingerprint)
   Created(first else add_test(meter, edit tx, new, source, fingerprint))
 }
 

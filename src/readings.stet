@@ -52,10 +52,15 @@ ShownReading is retries.Logged {
 fn post_reading(key: MeterKey, edit tx: Tx, post: Post, new: NewReading) -> Created<ShownReading> {
   claim before add_reading(_, _, added, _) { added == new }
 
+  // Nothing is logged for a retry, or under a key that the library refused.
+  claim before add_reading(_, _, _, saved) {
+    any Post.find_first<ShownReading, Readings>(_, _, _, sought) returned none { sought == saved }
+  }
+
   meter = key.lock_meter(edit tx)
   fingerprint =
     post.reading_fingerprint(new.conductor, new.measured_volts.as_reading(), new.isolation_id)
-  first = post.find_first<ShownReading>(edit tx, access.readings_of(meter), fingerprint)
+  first = post.find_first<ShownReading, Readings>(edit tx, access.readings_of(meter), fingerprint)
   Created(first else add_reading(meter, edit tx, new, fingerprint))
 }
 

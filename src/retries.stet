@@ -56,10 +56,10 @@ fn Post.fingerprint(self, measurement: Str) -> Fingerprint {
 pub trait Logged { logged_at(self) -> Moment }
 
 // Returns the entry that this post is a retry of, or none if the post is new and may be logged.
-pub fn Post.find_first<R: Row + Logged + Owned>(
+pub fn Post.find_first<R: Row + Logged + Owned, T: sql.Named>(
   self,
   edit tx: Tx,
-  meters_entries: sql.Writable<any sql.Named>,
+  meters_entries: sql.Writable<T>,
   fingerprint: Fingerprint,
 ) -> R? {
   // A post whose key the library refused is never taken for a new one.
