@@ -28,6 +28,18 @@ None.
 11. A start says that no working admin has its address only if that's true.
 
 ## Other rules
+### Values
+- A window, and an isolation's time, are each 1 to 1,440 minutes. An isolation has 1 to 50 points.
+- A site's `max_dead_volts` is 0 to 50, and 3 unless it's created with another. It applies in either
+  polarity.
+- A voltage is at most 2,000,000 V in either polarity. One that a manager states has up to three
+  decimal places.
+- A meter's voltage may have any number of places, and an exponent. It's logged to three places, with
+  a reading rounded away from zero and a test away from its source's nominal voltage.
+- A meter's voltage may be in quotes, if what's between them is a JSON number. One that's a boolean,
+  a list or an object gets 400, whose `error` begins "measured_volts: must be a number".
+- A body of over 65,536 bytes gets 413, except that a new isolation's may have twice that.
+
 ### Tests and readings
 - A meter can't give a time of its own. That stops backdating, but records that are saved up and
   posted together look bracketed when they weren't.
@@ -44,10 +56,11 @@ None.
   after the upgrade that made such tests count.
 - A test still counts after its source is retired, or its meter's key is revoked. A new test on a
   retired source gets 409, and isn't logged.
-- A meter's voltage may be in quotes, if what's between them is a JSON number. One that's a boolean,
-  a list or an object gets 400, whose `error` begins "measured_volts: must be a number".
 
 ### Retries
+- Two posts are the same measurement if they would be logged with the same voltage, and the same
+  source, or the same conductor and isolation. A retry is still known after its meter is given a new
+  key.
 - A retried reading is shown as it is now, and not as it was in the first reply, if the retry is
   written differently or the meter's key was revoked in between.
 - Revoking a meter's key frees its `Idempotency-Key`s for different measurements. Replacing it
@@ -63,8 +76,8 @@ None.
   decides its period. The isolation then stays closed, even if the clock is set back.
 - Closing an isolation after `ends_at` changes nothing, so the supervisor is still mailed if it was
   `unproved`.
-- A closed isolation's points show each reading's present status, so one that was provisional can
-  become accepted or failed.
+- Each point shows the `reading_id` and the present `status` of its latest reading that counts, or
+  nulls. So even a closed isolation's can go from provisional to accepted or failed.
 - The row for a change of status has the `taken_at` of the reading or the test that caused it.
 
 ### Mail
@@ -73,8 +86,8 @@ None.
   After a crash it can arrive twice.
 - A meter that's stuck can send the supervisor a mail for each reading, and "STOP WORK" doesn't go
   ahead of the mail that's waiting. It keeps that subject if its isolation is closed meanwhile.
-- The mail for `test_failed_before` or `test_failed_after` says that the meter failed a proving
-  test, and gives that test's source and what it measured.
+- A failed reading's mail gives any isolation's circuit and permit. If a failed test was the reason,
+  it says so, and gives that test's source and what it measured.
 
 ### Downloads
 - A download ends at the last entry that was saved before it began, so a reading that a test accepts
@@ -82,11 +95,11 @@ None.
   was still being saved may be left out, though the file has the reading or the test that caused it.
 - From other times, a period's file has each point's latest reading before one of its `dead` rows,
   each test that one of its readings names, and nothing else.
-- An empty `from` or `to` gets 400, and doesn't leave that end open. So does a leap second.
+- `from` and `to` have up to six decimal places, and end in `Z` or an offset such as `+01:00`, which
+  a URL writes as `%2B01:00`. Anything else gets 400, which names the `field`. So does an empty
+  value, a leap second, or a `to` that isn't later than `from`.
 
 ### Sites and accounts
-- A site's `max_dead_volts` is 0 to 50, and 3 unless it's created with another. It applies in either
-  polarity.
 - Sites are never deleted. Entries, meters, sources and isolations are each numbered across all of
   them, so a gap in a site's ids shows how many the others have added, and nothing more.
 - A site's last manager can't be removed, but can be disabled. Nobody then reaches its log until an
@@ -95,6 +108,9 @@ None.
 - An admin sees only the sites that they manage, and the accounts that they invited keep working
   after they're disabled.
 - The `role` in the reply to a login is an admin's rank, and ranks may skip numbers. Admins from
-  before there were ranks are equals, so none can disable another.
+  before there were ranks are equals. One who tries to disable or enable themselves, an equal or a
+  later admin gets 403 `outranked`.
+- If `ADMIN_EMAIL` is a disabled admin's or a manager's, a start warns that "no working admin has the
+  admin's name", and goes on serving.
 - If the database fails as a later admin is being added, the server may start without them, and logs
   "the admin can't be added". The next start adds them.

@@ -1,5 +1,5 @@
 // A log of absence-of-voltage readings, on Postgres. Any number of copies can share the database.
-// NOTES.md lists the rules that must always hold, and README.md says what checks each of them.
+// NOTES.md lists the rules that must always hold, and README.md says how much is proved.
 
 import cores
 import settings
