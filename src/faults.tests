@@ -89,6 +89,8 @@ test "whatever fails as an isolation runs out, it's closed once and the supervis
   check_lapse_is_told(() => simulate(() => wait(2s)))
 }
 
+// The replay depends on the order of the scene's requests, and passes even if its faults miss. So
+// after changing how a job is set up, see that this still fails without the retry in `add_admin`.
 test "the server comes back from a power cut, though its connection is reset as it adds the admin" {
   check_lapse_is_told(
     () => simulate(

@@ -112,7 +112,9 @@ pub data Rig { site: Text, source_id: Int, meter_path: Text, meter: TestClient }
 
 pub fn new_rig(manager: TestClient, name: Str, max_dead: Volts = 3) -> Rig {
   site = new_site(manager, name, max_dead)
-  rig_at(manager, site, new_source(manager, site), "{name} meter")
+  meter_path = new_meter(manager, site, "{name} meter")
+  meter = new_key(manager, meter_path)
+  Rig { source_id: new_source(manager, site), site, meter_path, meter }
 }
 
 // Adds a meter of this name to a site that already has its source.
